@@ -4,9 +4,125 @@
 pub module
 
 import ./bag
-
-pub type Count = bag.Count
+import ./standings { Standings }
+import ./thresholds { Id, Thresholds }
 
 pub type Bag<Item: Key + Ordered + Copy + Owned> = bag.Bag<Item>
 pub type Portion<Item> = bag.Portion<Item>
+pub type Count = bag.Count
 pub type CountError<Item> = bag.CountError<Item>
+
+// Values of type V, each stored under the bag of items that it needs, and a stock of those items.
+pub type IngredientMap<Item: Key + Ordered + Copy + Owned, V: Owned> {
+  entries: Map<Bag<Item>, V>,  // An entry's position here is its id in the two indexes.
+  on_hand: Map<Item, Count>,
+  thresholds: Thresholds<Item>,
+  standings: Standings,
+}
+
+// The keys of the entries that a stock change moved to the other side, in no particular order.
+pub data Report<Item: Key + Ordered + Copy + Owned> {
+  now_possible: List<Bag<Item>> = [],
+  now_impossible: List<Bag<Item>> = [],
+}
+
+// Returns a map with no entries and no stock.
+pub fn IngredientMap.new() -> IngredientMap<Item, V> {
+  IngredientMap {
+    entries: Map(),
+    on_hand: Map(),
+    thresholds: Thresholds.new(),
+    standings: Standings.new(),
+  }
+}
+
+// Entries
+
+pub fn IngredientMap.size(self) -> Size { @entries.size }
+
+pub fn IngredientMap.has(self, needs: Bag<Item>) -> Bool { @entries.has(needs) }
+
+// Returns the value that's stored under a key, to read or edit in place.
+pub fn IngredientMap.get(self, needs: Bag<Item>) -> edit V? { @entries.get(needs) }
+
+// Like `get`, for a key that's known to be in the map, such as one that was just reported.
+pub fn IngredientMap.at(self, needs: Bag<Item>) -> edit V {
+  require @has(needs)
+
+  @entries[needs]
+}
+
+// Returns every entry's key, in no particular order.
+pub fn IngredientMap.keys(self) -> List<Bag<Item>> { @entries.keys() }
+
+// Stores a value under what it needs. Returns the value that it replaces, if the key had one.
+pub fn IngredientMap.put(edit self, needs: Bag<Item>, take value: V) -> ignorable V? {
+  id = @entries.size
+  replaced = @entries.put(needs, value)
+  if replaced is none {
+    @thresholds.add(id, needs)
+    @standings.push(needs.portions().count(portion => @in_stock(portion.item) < portion.count))
+  }
+
+  replaced
+}
+
+// Removes an entry and returns its value, or returns none if there's no such entry.
+pub fn IngredientMap.remove(edit self, needs: Bag<Item>) -> ignorable V? {
+  id = try @entries.position(needs)
+  @thresholds.remove(id, needs)
+
+  // The last entry moves into the gap, which changes its id.
+  last = @entries.size - 1
+  if id != last {
+    moved = @entries.key_at(last)
+    @thresholds.remove(last, moved)
+    @thresholds.add(id, moved)
+  }
+
+  @standings.swap_remove(id)
+  @entries.swap_remove(needs)
+}
+
+// Stock
+
+pub fn IngredientMap.in_stock(self, item: read Item) -> Int { @on_hand.get(item) else 0 }
+
+// Adds an amount of an item to the stock, or takes it out if the amount is negative. It fails, and
+// changes nothing, if that would leave less than none or more than an Int holds.
+pub fn IngredientMap.adjust(edit self, item: read Item, amount: Int) -> Report<Item>
+    fails CountError<Item> {
+  level = @in_stock(item).checked_add(amount) else fail :too_large(item)
+  if level < 0 { fail :negative(item) }
+  var report = Report<Item> {}
+  @set_level(item, level, edit report)
+  report
+}
+
+// Sets the stock of one item, and updates the entries whose threshold that crosses.
+fn IngredientMap.set_level(edit self, item: read Item, level: Int, edit report: Report<Item>) {
+  before = @in_stock(item)
+  if level == 0 { @on_hand.swap_remove(item) } else { @on_hand.set(item, level) }
+
+  is_rise = level > before
+  for id in @thresholds.between(item, min(before, level), max(before, level)) {
+    was_short = @standings.items_short[id]
+    short = if is_rise { was_short - 1 } else { was_short + 1 }
+    @standings.set(id, short)
+    if short == 0 { report.now_possible.push(@entries.key_at(id)) }
+    if was_short == 0 { report.now_impossible.push(@entries.key_at(id)) }
+  }
+}
+
+// What can be made
+
+// Returns the keys of the entries that the stock covers, in no particular order. Each is judged
+// alone, so the stock may not be enough for two of them together.
+pub fn IngredientMap.possible(self) -> List<Bag<Item>> {
+  @standings.possible.map(id => @entries.key_at(id))
+}
+
+// Returns true if there's an entry with this key, and the stock covers it.
+pub fn IngredientMap.is_possible(self, needs: Bag<Item>) -> Bool {
+  @entries.position(needs) is some(id) and @standings.items_short[id] == 0
+}

@@ -1,0 +1,77 @@
+type Kitchen = IngredientMap<Text, Text>
+
+fn omelet() -> Bag<Text> {
+  Bag<Text>.of([("egg", 3), ("butter", 1)]) catch _ { never }
+}
+
+fn pancakes() -> Bag<Text> {
+  Bag<Text>.of([("egg", 2), ("flour", 300)]) catch _ { never }
+}
+
+fn kitchen() -> Kitchen {
+  var recipes = Kitchen.new()
+  recipes.put(omelet(), "omelet")
+  recipes.put(pancakes(), "pancakes")
+  recipes
+}
+
+test "an entry is found whatever the order of its key" {
+  var recipes = kitchen()
+  reordered = Bag<Text>.of([("butter", 1), ("egg", 3)])
+  expect recipes.get(reordered) == "omelet"
+  expect recipes.put(reordered, "scramble") == "omelet"
+  expect recipes.size() == 2 and recipes.at(omelet()) == "scramble"
+  expect recipes.remove(reordered) == "scramble"
+  expect recipes.remove(reordered) is none and recipes.keys() == [pancakes()]
+}
+
+test "a value can be edited in place" {
+  var recipes = kitchen()
+  if edit recipes.get(omelet()) is some(name) { name.add(" for") }
+  recipes.at(omelet()).add(" two")
+  expect recipes.get(omelet()) == "omelet for two"
+}
+
+test "an entry is possible from exactly the amount that it needs" {
+  var recipes = kitchen()
+  expect recipes.adjust("butter", 1) == Report {}
+  expect recipes.adjust("egg", 2) == Report {}
+  expect recipes.adjust("egg", 1) == Report { now_possible: [omelet()] }
+  expect recipes.possible() == [omelet()]
+  expect recipes.adjust("egg", 1) == Report {}
+  expect recipes.adjust("egg", -1) == Report {}
+  expect recipes.adjust("egg", -1) == Report { now_impossible: [omelet()] }
+  expect recipes.possible().is_empty()
+}
+
+test "a new entry is judged by the stock that's already there" {
+  var recipes = Kitchen.new()
+  _ = recipes.adjust("egg", 3)
+  _ = recipes.adjust("butter", 1)
+  expect not recipes.is_possible(omelet())
+  recipes.put(omelet(), "omelet")
+  expect recipes.is_possible(omelet())
+}
+
+test "an entry that needs nothing is always possible" {
+  var recipes = kitchen()
+  recipes.put(Bag.empty(), "fasting")
+  expect recipes.possible() == [Bag.empty()]
+}
+
+test "the entry that fills a removed one's place still follows the stock" {
+  var recipes = kitchen()
+  recipes.remove(omelet())
+  _ = recipes.adjust("egg", 3)
+  expect recipes.adjust("butter", 1) == Report {}
+  expect recipes.adjust("flour", 300) == Report { now_possible: [pancakes()] }
+}
+
+test "the stock can't go below zero or overflow" {
+  var recipes = kitchen()
+  _ = recipes.adjust("egg", 2)
+  expect recipes.adjust("egg", -3) fails :negative("egg")
+  expect recipes.adjust("egg", Int.min_value()) fails :negative("egg")
+  expect recipes.adjust("egg", Int.max_value()) fails :too_large("egg")
+  expect recipes.in_stock("egg") == 2
+}

@@ -1,0 +1,39 @@
+// How many items each entry is short of, and the live list that follows from that.
+
+import ./thresholds { Id }
+
+pub type Standings {
+  pub readonly items_short: List<Size> = [],  // By id.
+  pub readonly possible: Set<Id> = Set(),
+}
+
+pub fn Standings.new() -> Standings { Standings {} }
+
+// Adds an entry, with the next id.
+pub fn Standings.push(edit self, short: Size) {
+  if short == 0 { @possible.add(@items_short.size) }
+  @items_short.push(short)
+}
+
+pub fn Standings.set(edit self, id: Id, short: Size) {
+  require id < @items_short.size
+
+  before = replace(edit @items_short[id], short)
+  update_list(edit @possible, id, before == 0, short == 0)
+}
+
+// Removes an entry, and gives its id to the last one.
+pub fn Standings.swap_remove(edit self, id: Id) {
+  require id < @items_short.size
+
+  last = @items_short.size - 1
+  @set(id, @items_short[last])
+  @items_short.truncate(last)
+  @possible.swap_remove(last)
+}
+
+// Most changes leave an entry on the same lists, and then this saves a hash lookup.
+fn update_list(edit list: Set<Id>, id: Id, was_listed: Bool, is_listed: Bool) {
+  if is_listed and not was_listed { list.add(id) }
+  if was_listed and not is_listed { list.swap_remove(id) }
+}
