@@ -38,6 +38,12 @@ pub fn Bag.of_items(items: [Item]) -> Bag<Item> {
   Bag { sorted: Frozen.of(portions) }
 }
 
+// Makes a bag from portions that are all of different items.
+internal fn Bag.of_distinct(take portions: List<Portion<Item>>) -> Bag<Item> {
+  portions.sort()
+  Bag { sorted: Frozen.of(portions) }
+}
+
 // Returns each item with its count, in ascending order of item.
 pub fn Bag.portions(self) -> [Portion<Item>] { @sorted.value }
 

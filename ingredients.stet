@@ -88,15 +88,49 @@ pub fn IngredientMap.remove(edit self, needs: Bag<Item>) -> ignorable V? {
 
 pub fn IngredientMap.in_stock(self, item: read Item) -> Int { @on_hand.get(item) else 0 }
 
-// Adds an amount of an item to the stock, or takes it out if the amount is negative. It fails, and
-// changes nothing, if that would leave less than none or more than an Int holds.
+// Returns all that's in stock.
+pub fn IngredientMap.stock(self) -> Bag<Item> {
+  Bag.of_distinct(@on_hand.map((item, count) => Portion { item, count }))
+}
+
+// Makes a batch of changes as one. Each adds an amount of an item to the stock, or takes it out if
+// the amount is negative. Only an item's total matters, so the order of the changes doesn't.
+//
+// It fails, and changes nothing, if an item would end up below zero or with more than an Int holds.
+pub fn IngredientMap.apply(edit self, changes: [(Item, Int)]) -> Report<Item>
+    fails CountError<Item> {
+  var falls = List<(Item, Int)>(), rises = List<(Item, Int)>()
+  for (item, total) in bag.totals(changes) {
+    exact = total + @in_stock(item)
+    if exact < 0 { fail :negative(item) }
+    level = Int.of(exact) else fail :too_large(item)
+    if total < 0 { falls.push((item, level)) }
+    if total > 0 { rises.push((item, level)) }
+  }
+
+  // Each item moves once, and the falls come first. An entry that a fall rules out thus stays out,
+  // and one that a rise allows stays allowed, so nothing that's reported has to be taken back.
+  var report = Report<Item> {}
+  for (item, level) in falls { @set_level(item, level, edit report) }
+  for (item, level) in rises { @set_level(item, level, edit report) }
+  report
+}
+
+// Like `apply`, for a single change.
 pub fn IngredientMap.adjust(edit self, item: read Item, amount: Int) -> Report<Item>
     fails CountError<Item> {
-  level = @in_stock(item).checked_add(amount) else fail :too_large(item)
-  if level < 0 { fail :negative(item) }
-  var report = Report<Item> {}
-  @set_level(item, level, edit report)
-  report
+  @apply([(item, amount)])
+}
+
+// Adds all that's in a bag to the stock, as one batch.
+pub fn IngredientMap.add_stock(edit self, items: Bag<Item>) -> Report<Item> fails CountError<Item> {
+  @apply(items.portions().map(portion => (portion.item, Int(portion.count))))
+}
+
+// Takes all that's in a bag out of the stock, as one batch. To make an entry, pass its key.
+pub fn IngredientMap.take_stock(edit self, items: Bag<Item>) -> Report<Item>
+    fails CountError<Item> {
+  @apply(items.portions().map(portion => (portion.item, -portion.count)))
 }
 
 // Sets the stock of one item, and updates the entries whose threshold that crosses.

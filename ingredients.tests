@@ -75,3 +75,40 @@ test "the stock can't go below zero or overflow" {
   expect recipes.adjust("egg", Int.max_value()) fails :too_large("egg")
   expect recipes.in_stock("egg") == 2
 }
+
+test "a batch that undoes itself reports nothing" {
+  var recipes = kitchen()
+  _ = recipes.add_stock(omelet())
+  expect recipes.apply([("egg", -3), ("flour", 300), ("egg", 3), ("flour", -300)]) == Report {}
+  expect recipes.apply([]) == Report {}
+  expect recipes.possible() == [omelet()]
+}
+
+test "an entry that's only possible partway through a batch isn't reported" {
+  var recipes = kitchen()
+  _ = recipes.adjust("egg", 3)
+  expect recipes.apply([("butter", 1), ("egg", -1)]) == Report {}
+  expect recipes.apply([("egg", 1), ("butter", -1)]) == Report {}
+}
+
+test "an entry that loses two items at once is reported once" {
+  var recipes = kitchen()
+  _ = recipes.add_stock(omelet())
+  expect recipes.apply([("butter", -1), ("egg", -1), ("flour", 300)])
+    == Report { now_possible: [pancakes()], now_impossible: [omelet()] }
+}
+
+test "only a batch's totals have to be in range" {
+  most = Int.max_value()
+  var recipes = kitchen()
+  _ = recipes.apply([("egg", -5), ("egg", most), ("egg", most), ("egg", -most), ("egg", 5)])
+  expect recipes.in_stock("egg") == most
+}
+
+test "a batch that's refused changes nothing" {
+  var recipes = kitchen()
+  _ = recipes.add_stock(omelet())
+  expect recipes.take_stock(pancakes()) fails :negative("flour")
+  expect recipes.apply([("butter", -1), ("egg", Int.max_value())]) fails :too_large("egg")
+  expect recipes.stock() == omelet() and recipes.possible() == [omelet()]
+}

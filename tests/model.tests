@@ -1,13 +1,19 @@
 // Compares the map with a plain model, which works everything out afresh from the spec's words.
 
-import ingredients { Bag, IngredientMap, Report }
+import ingredients { Bag, CountError, IngredientMap, Report }
 
 // With three items and small amounts, steps often meet at the same key or threshold.
 type Item = Int where 0 <= it < 3
 type Need = Int where 0 <= it <= 3
 type Amount = Int where -3 <= it <= 4
 
-type Step = put(Need, Need, Need, u8) | remove(u8) | adjust(Item, Amount)
+type Step =
+  | put(Need, Need, Need, u8)
+  | remove(u8)
+  | adjust(Item, Amount)
+  | apply(List<(Item, Amount)>)
+  | add(Need, Need, Need)
+  | use_up(Need, Need, Need)
 
 // A count for each item.
 type Counts = [Int; 3]
@@ -28,15 +34,33 @@ fn to_counts(bag: Bag<Int>) -> Counts { [bag.count(0), bag.count(1), bag.count(2
 
 fn in_order(bags: [Bag<Int>]) -> List<Counts> { bags.map(to_counts).sorted() }
 
-fn expect_report(report: Report<Int>, before: Counts, model: Model) {
+// Makes some changes to the model's stock, and expects the same outcome from the real call.
+fn expect_change(
+  edit model: Model,
+  changes: [(Int, Int)],
+  call: fn() -> Report<Int> fails CountError<Int>,
+) {
+  before = model.stock
+  var after = before
+  for (item, amount) in changes { after[item] += amount }
+  if after.find_where(count => count < 0) is some(item) {
+    _ = call() catch error {
+      expect error == :negative(item)
+      return
+    }
+
+    panic("the change should have been refused")
+  }
+
+  model.stock = after
+  report = call()
   expect in_order(report.now_possible)
-    == model.keys_where(needs => covers(model.stock, needs) and not covers(before, needs))
+    == model.keys_where(needs => covers(after, needs) and not covers(before, needs))
   expect in_order(report.now_impossible)
-    == model.keys_where(needs => covers(before, needs) and not covers(model.stock, needs))
+    == model.keys_where(needs => covers(before, needs) and not covers(after, needs))
 }
 
 fn take_step(edit map: IngredientMap<Int, u8>, edit model: Model, step: Step) {
-  before = model.stock
   match step {
     :put(a, b, c, value) => {
       needs: Counts = [a, b, c]
@@ -46,12 +70,19 @@ fn take_step(edit map: IngredientMap<Int, u8>, edit model: Model, step: Step) {
       needs: Counts = model.entries.keys().get(Int(pick) % (model.entries.size + 1)) else [1; 3]
       expect map.remove(to_bag(needs)) == model.entries.swap_remove(needs)
     }
-    :adjust(item, amount) => if before[item] + amount < 0 {
-      expect map.adjust(item, amount) fails :negative(_)
-    } else {
-      model.stock[item] += amount
-      expect_report(map.adjust(item, amount), before, model)
+    :adjust(item, amount) =>
+      expect_change(edit model, [(item, amount)], () => map.adjust(item, amount))
+    :apply(batch) => {
+      changes = batch.map(((item, amount)) => (Int(item), Int(amount)))
+      expect_change(edit model, changes, () => map.apply(changes))
     }
+    :add(a, b, c) =>
+      expect_change(edit model, [(0, a), (1, b), (2, c)], () => map.add_stock(to_bag([a, b, c])))
+    :use_up(a, b, c) => expect_change(
+      edit model,
+      [(0, -a), (1, -b), (2, -c)],
+      () => map.take_stock(to_bag([a, b, c])),
+    )
   }
 }
 
@@ -59,6 +90,7 @@ fn expect_same(map: IngredientMap<Int, u8>, model: Model) {
   expect map.size() == model.entries.size
   expect in_order(map.keys()) == model.keys_where(_ => true)
   expect [0, 1, 2].all(item => map.in_stock(item) == model.stock[item])
+  expect map.stock() == to_bag(model.stock)
   expect in_order(map.possible()) == model.keys_where(needs => covers(model.stock, needs))
   for needs, value in model.entries {
     key = to_bag(needs)
