@@ -56,6 +56,18 @@ pub fn Bag.count(self, item: read Item) -> Int {
   if at < portions.size and portions[at].item == item { portions[at].count } else { 0 }
 }
 
+// Returns what's left of the bag once `taken(item)` of each item is gone. Items that run out are
+// left out.
+internal fn Bag.minus(self, taken: fn(Item) -> Int) -> Bag<Item> {
+  var left = List<Portion<Item>>()
+  for portion in @portions() {
+    count = portion.count - taken(portion.item)
+    if count > 0 { left.push(Portion { item: portion.item, count }) }
+  }
+
+  Bag { sorted: Frozen.of(left) }
+}
+
 // Adds up each item's amounts, and returns the totals in ascending order of item. No list is long
 // enough to overflow an i128.
 pub fn totals<Item: Key + Ordered + Copy + Owned>(pairs: [(Item, Int)]) -> List<(Item, i128)> {

@@ -26,13 +26,17 @@ pub data Report<Item: Key + Ordered + Copy + Owned> {
   now_impossible: List<Bag<Item>> = [],
 }
 
-// Returns a map with no entries and no stock.
-pub fn IngredientMap.new() -> IngredientMap<Item, V> {
+// An entry that falls just short: its key, and what the stock would have to gain to cover it.
+pub data NearMiss<Item: Key + Ordered + Copy + Owned> { needs: Bag<Item>, lacks: Bag<Item> }
+
+// Returns a map with no entries and no stock. An entry will be a near miss if it's short of at most
+// `near_limit` different items, however many of each it lacks.
+pub fn IngredientMap.new(near_limit: Size = 1) -> IngredientMap<Item, V> {
   IngredientMap {
     entries: Map(),
     on_hand: Map(),
     thresholds: Thresholds.new(),
-    standings: Standings.new(),
+    standings: Standings.new(near_limit),
   }
 }
 
@@ -159,4 +163,18 @@ pub fn IngredientMap.possible(self) -> List<Bag<Item>> {
 // Returns true if there's an entry with this key, and the stock covers it.
 pub fn IngredientMap.is_possible(self, needs: Bag<Item>) -> Bool {
   @entries.position(needs) is some(id) and @standings.items_short[id] == 0
+}
+
+// Returns the least that the stock would have to gain to cover `needs`, which is nothing if it
+// already does. `needs` doesn't have to be a key of the map.
+pub fn IngredientMap.shortfall(self, needs: Bag<Item>) -> Bag<Item> {
+  needs.minus(item => @in_stock(item))
+}
+
+// Returns the entries that fall just short, with what each lacks, in no particular order.
+pub fn IngredientMap.near_misses(self) -> List<NearMiss<Item>> {
+  @standings.near.map(id => {
+    needs = @entries.key_at(id)
+    NearMiss { needs, lacks: @shortfall(needs) }
+  })
 }

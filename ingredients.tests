@@ -112,3 +112,28 @@ test "a batch that's refused changes nothing" {
   expect recipes.apply([("butter", -1), ("egg", Int.max_value())]) fails :too_large("egg")
   expect recipes.stock() == omelet() and recipes.possible() == [omelet()]
 }
+
+test "a near miss says what it lacks, and adding that makes it possible" {
+  var recipes = kitchen()
+  expect recipes.near_misses().is_empty()
+  _ = recipes.apply([("egg", 2), ("flour", 120)])
+  lacks = Bag<Text>.of([("flour", 180)])
+  expect recipes.near_misses() == [NearMiss { needs: pancakes(), lacks }]
+  expect recipes.add_stock(lacks) == Report { now_possible: [pancakes()] }
+  expect recipes.near_misses().is_empty() and recipes.shortfall(pancakes()).is_empty()
+}
+
+test "the limit says how many different items a near miss may be short of" {
+  near_limit = each(0..=3)
+  var recipes = Kitchen.new(near_limit)
+  recipes.put(omelet(), "omelet")
+  expect recipes.near_misses().size == Int(near_limit >= 2)
+}
+
+test "the largest shortfall can still be added" {
+  beach = Bag<Text>.of([("sand", Int.max_value())])
+  var recipes = Kitchen.new()
+  recipes.put(beach, "beach")
+  _ = recipes.adjust("sand", 7)
+  expect recipes.add_stock(recipes.shortfall(beach)) == Report { now_possible: [beach] }
+}

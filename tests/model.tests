@@ -1,5 +1,6 @@
 // Compares the map with a plain model, which works everything out afresh from the spec's words.
 
+import arrays
 import ingredients { Bag, CountError, IngredientMap, Report }
 
 // With three items and small amounts, steps often meet at the same key or threshold.
@@ -18,10 +19,20 @@ type Step =
 // A count for each item.
 type Counts = [Int; 3]
 
-type Model { entries: Map<Counts, u8> = Map(), stock: Counts = [0; 3] }
+type Limit = Int where 0 <= it <= 3
+
+type Model { near_limit: Int, entries: Map<Counts, u8> = Map(), stock: Counts = [0; 3] }
 
 fn covers(stock: Counts, needs: Counts) -> Bool {
   [0, 1, 2].all(item => stock[item] >= needs[item])
+}
+
+fn Model.lacks(self, needs: Counts) -> Counts {
+  arrays.map([0, 1, 2], item => max(needs[item] - @stock[item], 0))
+}
+
+fn Model.is_near(self, needs: Counts) -> Bool {
+  not covers(@stock, needs) and @lacks(needs).count(count => count > 0) <= @near_limit
 }
 
 fn Model.keys_where(self, is_wanted: fn(Counts) -> Bool) -> List<Counts> {
@@ -92,15 +103,19 @@ fn expect_same(map: IngredientMap<Int, u8>, model: Model) {
   expect [0, 1, 2].all(item => map.in_stock(item) == model.stock[item])
   expect map.stock() == to_bag(model.stock)
   expect in_order(map.possible()) == model.keys_where(needs => covers(model.stock, needs))
+  expect map.near_misses().map(miss => (to_counts(miss.needs), to_counts(miss.lacks))).sorted()
+    == model.keys_where(needs => model.is_near(needs)).map(needs => (needs, model.lacks(needs)))
+
   for needs, value in model.entries {
     key = to_bag(needs)
     expect map.get(key) == value
     expect map.is_possible(key) == covers(model.stock, needs)
+    expect map.shortfall(key) == to_bag(model.lacks(needs))
   }
 }
 
-test "the map agrees with the model after every step" (steps: List<Step>) {
-  var map = IngredientMap<Int, u8>.new(), model = Model {}
+test "the map agrees with the model after every step" (near_limit: Limit, steps: List<Step>) {
+  var map = IngredientMap<Int, u8>.new(near_limit), model = Model { near_limit }
   for step in steps {
     take_step(edit map, edit model, step)
     expect_same(map, model)
