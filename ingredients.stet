@@ -29,6 +29,9 @@ pub data Report<Item: Key + Ordered + Copy + Owned> {
 // An entry that falls just short: its key, and what the stock would have to gain to cover it.
 pub data NearMiss<Item: Key + Ordered + Copy + Owned> { needs: Bag<Item>, lacks: Bag<Item> }
 
+// How many times the stock is enough for. Only an empty bag can be made without limit.
+pub type Times = up_to(Int) | unlimited
+
 // Returns a map with no entries and no stock. An entry will be a near miss if it's short of at most
 // `near_limit` different items, however many of each it lacks.
 pub fn IngredientMap.new(near_limit: Size = 1) -> IngredientMap<Item, V> {
@@ -163,6 +166,12 @@ pub fn IngredientMap.possible(self) -> List<Bag<Item>> {
 // Returns true if there's an entry with this key, and the stock covers it.
 pub fn IngredientMap.is_possible(self, needs: Bag<Item>) -> Bool {
   @entries.position(needs) is some(id) and @standings.items_short[id] == 0
+}
+
+// Returns how many times over the stock covers `needs`, which doesn't have to be a key of the map.
+pub fn IngredientMap.times(self, needs: Bag<Item>) -> Times {
+  fewest = needs.portions().map(portion => @in_stock(portion.item) / portion.count).min()
+  if fewest is some(times) { :up_to(times) } else { :unlimited }
 }
 
 // Returns the least that the stock would have to gain to cover `needs`, which is nothing if it

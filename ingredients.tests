@@ -137,3 +137,13 @@ test "the largest shortfall can still be added" {
   _ = recipes.adjust("sand", 7)
   expect recipes.add_stock(recipes.shortfall(beach)) == Report { now_possible: [beach] }
 }
+
+test "the scarcest item limits how many times an entry can be made" {
+  var recipes = kitchen()
+  _ = recipes.apply([("egg", 7), ("flour", 899)])
+  expect recipes.times(pancakes()) == :up_to(2)
+  expect recipes.times(omelet()) == :up_to(0)
+  expect recipes.times(Bag.empty()) == :unlimited
+  _ = recipes.adjust("flour", 5000)
+  expect recipes.times(pancakes()) == :up_to(3)
+}

@@ -1,7 +1,7 @@
 // Compares the map with a plain model, which works everything out afresh from the spec's words.
 
 import arrays
-import ingredients { Bag, CountError, IngredientMap, Report }
+import ingredients { Bag, CountError, IngredientMap, Report, Times }
 
 // With three items and small amounts, steps often meet at the same key or threshold.
 type Item = Int where 0 <= it < 3
@@ -33,6 +33,18 @@ fn Model.lacks(self, needs: Counts) -> Counts {
 
 fn Model.is_near(self, needs: Counts) -> Bool {
   not covers(@stock, needs) and @lacks(needs).count(count => count > 0) <= @near_limit
+}
+
+// Makes the entry again and again, until something runs out.
+fn Model.times(self, needs: Counts) -> Times {
+  if needs == [0; 3] { return :unlimited }
+  var left = @stock, made = 0
+  while covers(left, needs) {
+    for item in 0..3 { left[item] -= needs[item] }
+    made += 1
+  }
+
+  :up_to(made)
 }
 
 fn Model.keys_where(self, is_wanted: fn(Counts) -> Bool) -> List<Counts> {
@@ -110,6 +122,7 @@ fn expect_same(map: IngredientMap<Int, u8>, model: Model) {
     key = to_bag(needs)
     expect map.get(key) == value
     expect map.is_possible(key) == covers(model.stock, needs)
+    expect map.times(key) == model.times(needs)
     expect map.shortfall(key) == to_bag(model.lacks(needs))
   }
 }
