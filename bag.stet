@@ -11,19 +11,47 @@ Portion is Ordered
 // The portions are in ascending order of item, with one for each item. A bag thus has only one
 // form, and `==` and hashing ignore the order that it was written in. Copies share the portions.
 pub type Bag<Item: Key + Ordered + Copy + Owned> { sorted: Frozen<List<Portion<Item>>> }
+  claim every j in 0..@sorted.value.size {
+    every i in 0..j { @sorted.value[i].item < @sorted.value[j].item }
+  }
+
 Bag is Ordered
 
 // The count of an item would have been below zero, or more than an Int holds.
 pub type CountError<Item> = negative(Item) | too_large(Item)
 
-pub fn Bag.empty() -> Bag<Item> { Bag { sorted: Frozen.of([]) } }
+pub fn Bag.empty() -> Bag<Item> {
+  claim every item: Item { result.count(item) == 0 }
+
+  Bag { sorted: Frozen.of([]) }
+}
 
 // Makes a bag from pairs of an item and its count, in any order. An item that's named twice gets
 // the sum, and a count of zero is the same as leaving the item out.
 pub fn Bag.of(pairs: [(Item, Int)]) -> Bag<Item> fails CountError<Item> {
+  claim fails
+    == (pairs.any(pair => pair.1 < 0) or any item: Item { total_of(pairs, item) > Int.max_value() })
+  claim if succeeds {
+    every item: Item { result.count(item) == total_of(pairs, item) }
+  }
+
   if pairs.first_where(pair => pair.1 < 0) is some(pair) { fail :negative(pair.0) }
   var portions = List<Portion<Item>>()
-  for (item, total) in totals(pairs) {
+  sums = totals(pairs)
+  for at, sum in sums {
+    invariant every j in 0..portions.size {
+      every i in 0..j { portions[i].item < portions[j].item }
+    }
+
+    invariant every portion in portions {
+      portion.count == total_of(pairs, portion.item) and at > 0 and portion.item <= sums[at - 1].0
+    }
+
+    invariant every i in 0..at {
+      sums[i].1 == 0 or any portion in portions { portion.item == sums[i].0 }
+    }
+
+    (item, total) = sum
     count = Int.of(total) else fail :too_large(item)
     if count > 0 { portions.push(Portion { item, count }) }
   }
@@ -33,6 +61,8 @@ pub fn Bag.of(pairs: [(Item, Int)]) -> Bag<Item> fails CountError<Item> {
 
 // Makes a bag by counting items, such as the letters of a word.
 pub fn Bag.of_items(items: [Item]) -> Bag<Item> {
+  claim every item: Item { result.count(item) == items.count(each => each == item) }
+
   portions =
     totals(items.map(item => (item, 1))).map(((item, total)) => Portion { item, count: Int(total) })
   Bag { sorted: Frozen.of(portions) }
@@ -40,6 +70,12 @@ pub fn Bag.of_items(items: [Item]) -> Bag<Item> {
 
 // Makes a bag from portions that are all of different items.
 internal fn Bag.of_distinct(take portions: List<Portion<Item>>) -> Bag<Item> {
+  proved require every j in 0..portions.size {
+    every i in 0..j { portions[i].item != portions[j].item }
+  }
+
+  claim is_permutation(result.portions(), old portions)
+
   portions.sort()
   Bag { sorted: Frozen.of(portions) }
 }
@@ -51,6 +87,12 @@ pub fn Bag.is_empty(self) -> Bool { @portions().is_empty() }
 
 // Returns how many of an item the bag has, which is 0 if it has none.
 pub fn Bag.count(self, item: read Item) -> Int {
+  claim every portion in @portions() {
+    if portion.item == item { result == portion.count }
+  }
+
+  claim result == 0 or any portion in @portions() { portion.item == item }
+
   portions = @portions()
   at = portions.partition_point(portion => portion.item < item)
   if at < portions.size and portions[at].item == item { portions[at].count } else { 0 }
@@ -59,6 +101,10 @@ pub fn Bag.count(self, item: read Item) -> Int {
 // Returns what's left of the bag once `taken(item)` of each item is gone. Items that run out are
 // left out.
 internal fn Bag.minus(self, taken: fn(Item) -> Int) -> Bag<Item> {
+  claim every item: Item {
+    result.count(item) == if @count(item) == 0 { 0 } else { max(@count(item) - taken(item), 0) }
+  }
+
   var left = List<Portion<Item>>()
   for portion in @portions() {
     count = portion.count - taken(portion.item)
@@ -71,8 +117,35 @@ internal fn Bag.minus(self, taken: fn(Item) -> Int) -> Bag<Item> {
 // Adds up each item's amounts, and returns the totals in ascending order of item. No list is long
 // enough to overflow an i128.
 pub fn totals<Item: Key + Ordered + Copy + Owned>(pairs: [(Item, Int)]) -> List<(Item, i128)> {
+  claim every j in 0..result.size {
+    every i in 0..j { result[i].0 < result[j].0 }
+  }
+
+  claim every sum in result { sum.1 == total_of(pairs, sum.0) }
+  claim every item: Item {
+    total_of(pairs, item) == 0 or any sum in result { sum.0 == item }
+  }
+
   var sums = List<(Item, i128)>()
-  for (item, amount) in pairs.sorted() {
+  in_order = pairs.sorted()
+  prove every item: Item { total_of(in_order, item) == total_of(pairs, item) }
+  for at, pair in in_order {
+    invariant every j in 0..sums.size {
+      every i in 0..j { sums[i].0 < sums[j].0 }
+    }
+
+    invariant every sum in sums { at > 0 and sum.0 <= in_order[at - 1].0 }
+    invariant every sum in sums { sum.1 == total_of(in_order[..at], sum.0) }
+    invariant every other: Item {
+      total_of(in_order[..at], other) == 0 or any sum in sums { sum.0 == other }
+    }
+
+    (item, amount) = pair
+    prove every other: Item {
+      total_of(in_order[..at + 1], other)
+        == total_of(in_order[..at], other) + if other == item { amount } else { 0 }
+    }
+
     if sums.size > 0 and sums[sums.size - 1].0 == item {
       sums[sums.size - 1].1 += amount
     } else {
@@ -81,6 +154,11 @@ pub fn totals<Item: Key + Ordered + Copy + Owned>(pairs: [(Item, Int)]) -> List<
   }
 
   sums
+}
+
+// The sum of the amounts that are paired with an item.
+pub spec fn total_of<Item: Equal + Exact>(pairs: [(Item, Int)], item: Item) -> Int {
+  pairs.sum(pair => if pair.0 == item { pair.1 } else { 0 })
 }
 
 pub Bag<Item: Key + Ordered + Copy + Owned + Shown> is Shown {
