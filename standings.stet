@@ -8,6 +8,12 @@ pub type Standings {
   pub readonly possible: Set<Id> = Set(),
   pub readonly near: Set<Id> = Set(),
 }
+  claim every id: Id {
+    @possible.has(id) == (id < @items_short.size and @items_short[id] == 0)
+  }
+  claim every id: Id {
+    @near.has(id) == (id < @items_short.size and 1 <= @items_short[id] <= @near_limit)
+  }
 
 pub fn Standings.new(near_limit: Size) -> Standings { Standings { near_limit } }
 

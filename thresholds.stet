@@ -10,30 +10,124 @@ pub type Id = Size
 type Ladder = SortedMap<(Int, Int), ()>
 
 pub type Thresholds<Item: Key + Ordered + Copy + Owned> { ladders: Map<Item, Ladder> }
+  claim every _, ladder in @ladders { ladder.is_valid() }
 
-pub fn Thresholds.new() -> Thresholds<Item> { Thresholds { ladders: Map() } }
+// Whether the entry is recorded as needing this amount of the item.
+pub spec fn Thresholds.has(self, item: Item, amount: Int, id: Int) -> Bool {
+  @ladders.get(item) is some(ladder) and ladder.has((amount, id))
+}
+
+pub fn Thresholds.new() -> Thresholds<Item> {
+  claim every item: Item, amount: Int, id: Int { not result.has(item, amount, id) }
+
+  Thresholds { ladders: Map() }
+}
 
 // Records each quantity that an entry needs.
 pub fn Thresholds.add(edit self, id: Id, needs: Bag<Item>) {
-  for portion in needs.portions() {
-    edit ladder = @ladders.get_or_insert(portion.item, SortedMap.new())
-    _ = ladder.put((portion.count, id), ())
+  claim every item: Item, amount: Int, other: Int {
+    @has(item, amount, other)
+      == ((old self).has(item, amount, other)
+        or (other == id and amount > 0 and needs.count(item) == amount))
   }
+
+  for at, portion in needs.portions() {
+    invariant every item: Item, amount: Int, other: Int {
+      @has(item, amount, other)
+        == ((old self).has(item, amount, other)
+          or (other == id and any i in 0..at {
+            needs.portions()[i].item == item and needs.portions()[i].count == amount
+          }))
+    }
+
+    @add_rung(portion.item, portion.count, id)
+  }
+}
+
+fn Thresholds.add_rung(edit self, item: read Item, amount: Int, id: Int) {
+  claim every i: Item, a: Int, other: Int {
+    @has(i, a, other)
+      == ((old self).has(i, a, other) or (i == item and a == amount and other == id))
+  }
+
+  edit ladder = @ladders.get_or_insert(item, SortedMap.new())
+  _ = ladder.put((amount, id), ())
 }
 
 // Undoes an `add` that had the same arguments.
 pub fn Thresholds.remove(edit self, id: Id, needs: Bag<Item>) {
-  for portion in needs.portions() {
-    edit ladder = @ladders[portion.item]
-    _ = ladder.remove((portion.count, id))
-    if ladder.is_empty() { @ladders.swap_remove(portion.item) }
+  claim every item: Item, amount: Int, other: Int {
+    @has(item, amount, other)
+      == ((old self).has(item, amount, other)
+        and not (other == id and amount > 0 and needs.count(item) == amount))
   }
+
+  for at, portion in needs.portions() {
+    invariant every item: Item, amount: Int, other: Int {
+      @has(item, amount, other)
+        == ((old self).has(item, amount, other)
+          and not (other == id and any i in 0..at {
+            needs.portions()[i].item == item and needs.portions()[i].count == amount
+          }))
+    }
+
+    @remove_rung(portion.item, portion.count, id)
+  }
+}
+
+fn Thresholds.remove_rung(edit self, item: read Item, amount: Int, id: Int) {
+  claim every i: Item, a: Int, other: Int {
+    @has(i, a, other)
+      == ((old self).has(i, a, other) and not (i == item and a == amount and other == id))
+  }
+
+  edit ladder = @ladders[item]
+  _ = ladder.remove((amount, id))
+  if ladder.is_empty() { @ladders.swap_remove(item) }
 }
 
 // Returns the entries for which `high` of the item is enough and `low` isn't. It doesn't look at
 // any others.
 pub fn Thresholds.between(self, item: read Item, low: Int, high: Int) -> List<Id> {
+  claim every id in result {
+    any amount: Int { low < amount <= high and @has(item, amount, id) }
+  }
+
+  claim every amount: Int, id: Int {
+    if low < amount <= high and @has(item, amount, id) {
+      any found in result { found == id }
+    }
+  }
+
+  claim if every a: Int, b: Int, id: Int {
+    if @has(item, a, id) and @has(item, b, id) { a == b }
+  } {
+    every j in 0..result.size {
+      every i in 0..j { result[i] != result[j] }
+    }
+  }
+
   ladder = @ladders.get(item) else return []
   last_id = Int.max_value()
-  ladder.iter().greater_than((low, last_id)).at_most((high, last_id)).map((rung, _) => Id(rung.1))
+  crossed = ladder.iter().greater_than((low, last_id)).at_most((high, last_id))
+  spec rungs = crossed.entries()
+  prove every rung in rungs {
+    low < rung.key.0 <= high and @has(item, rung.key.0, rung.key.1)
+  }
+
+  prove every amount: Int, id: Int {
+    if low < amount <= high and @has(item, amount, id) {
+      any rung in rungs { rung.key.0 == amount and rung.key.1 == id }
+    }
+  }
+
+  proof crossed.is_ascending_when_valid()
+  prove every j in 0..rungs.size {
+    every i in 0..j { rungs[i].key != rungs[j].key }
+  }
+
+  ids = crossed.map((rung, _) => Id(rung.1))
+  prove ids.size == rungs.size
+  prove every i in 0..ids.size { ids[i] == rungs[i].key.1 }
+  ids
 }
