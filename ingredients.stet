@@ -19,6 +19,14 @@ pub type IngredientMap<Item: Key + Ordered + Copy + Owned, V: Owned> {
   thresholds: Thresholds<Item>,
   standings: Standings,
 }
+  claim @standings.items_short.size == @entries.size
+  claim every id in 0..@entries.size {
+    @standings.items_short[id] == count_short(@entries.key_at(id), @on_hand)
+  }
+  claim every item: Item, amount: Int, id: Int {
+    @thresholds.has(item, amount, id)
+      == (0 <= id < @entries.size and amount > 0 and @entries.key_at(id).count(item) == amount)
+  }
 
 // The keys of the entries that a stock change moved to the other side, in no particular order.
 pub data Report<Item: Key + Ordered + Copy + Owned> {
@@ -35,6 +43,9 @@ pub type Times = up_to(Int) | unlimited
 // Returns a map with no entries and no stock. An entry will be a near miss if it's short of at most
 // `near_limit` different items, however many of each it lacks.
 pub fn IngredientMap.new(near_limit: Size = 1) -> IngredientMap<Item, V> {
+  claim result.size() == 0 and result.near_limit() == near_limit
+  claim every item: Item { result.in_stock(item) == 0 }
+
   IngredientMap {
     entries: Map(),
     on_hand: Map(),
@@ -64,11 +75,15 @@ pub fn IngredientMap.keys(self) -> List<Bag<Item>> { @entries.keys() }
 
 // Stores a value under what it needs. Returns the value that it replaces, if the key had one.
 pub fn IngredientMap.put(edit self, needs: Bag<Item>, take value: V) -> ignorable V? {
+  claim identical(result, (old self).get(needs)) and identical(@get(needs), some(old value))
+  claim @keeps_all_but(needs, old self)
+
   id = @entries.size
+  short = needs.portions().count(portion => @in_stock(portion.item) < portion.count)
   replaced = @entries.put(needs, value)
   if replaced is none {
     @thresholds.add(id, needs)
-    @standings.push(needs.portions().count(portion => @in_stock(portion.item) < portion.count))
+    @standings.push(short)
   }
 
   replaced
@@ -76,6 +91,9 @@ pub fn IngredientMap.put(edit self, needs: Bag<Item>, take value: V) -> ignorabl
 
 // Removes an entry and returns its value, or returns none if there's no such entry.
 pub fn IngredientMap.remove(edit self, needs: Bag<Item>) -> ignorable V? {
+  claim identical(result, (old self).get(needs)) and not @has(needs)
+  claim @keeps_all_but(needs, old self)
+
   id = try @entries.position(needs)
   @thresholds.remove(id, needs)
 
@@ -97,6 +115,8 @@ pub fn IngredientMap.in_stock(self, item: read Item) -> Int { @on_hand.get(item)
 
 // Returns all that's in stock.
 pub fn IngredientMap.stock(self) -> Bag<Item> {
+  claim every item: Item { result.count(item) == @in_stock(item) }
+
   Bag.of_distinct(@on_hand.map((item, count) => Portion { item, count }))
 }
 
@@ -142,11 +162,56 @@ pub fn IngredientMap.take_stock(edit self, items: Bag<Item>) -> Report<Item>
 
 // Sets the stock of one item, and updates the entries whose threshold that crosses.
 fn IngredientMap.set_level(edit self, item: read Item, level: Int, edit report: Report<Item>) {
+  proved require level >= 0
+  claim every other: Item {
+    @in_stock(other) == if other == item { level } else { (old self).in_stock(other) }
+  }
+
+  claim identical(@entries, old @entries) and @near_limit() == (old self).near_limit()
+
   before = @in_stock(item)
   if level == 0 { @on_hand.swap_remove(item) } else { @on_hand.set(item, level) }
 
   is_rise = level > before
-  for id in @thresholds.between(item, min(before, level), max(before, level)) {
+  crossed = @thresholds.between(item, min(before, level), max(before, level))
+  prove every j in 0..crossed.size {
+    every i in 0..j { crossed[i] != crossed[j] }
+  }
+
+  prove every id in crossed {
+    id < @entries.size
+      and min(before, level) < @entries.key_at(id).count(item) <= max(before, level)
+  }
+
+  prove every id in 0..@entries.size {
+    if min(before, level) < @entries.key_at(id).count(item) <= max(before, level) {
+      crossed.has(id)
+    }
+  } by {
+    prove @entries.key_at(id).count(item) == 0
+      or @thresholds.has(item, @entries.key_at(id).count(item), id)
+  }
+
+  prove every id in 0..@entries.size {
+    count_short(@entries.key_at(id), @on_hand)
+      == old @standings.items_short[id]
+        + if not crossed.has(id) { 0 } else if is_rise { -1 } else { 1 }
+  } by {
+    one_item_changes(@entries.key_at(id), old @on_hand, @on_hand, item)
+  }
+
+  for at, id in crossed {
+    invariant @standings.items_short.size == @entries.size
+      and @standings.near_limit == old @standings.near_limit
+    invariant every other in 0..@entries.size {
+      @standings.items_short[other]
+        == if crossed[at..].has(other) {
+          (old @standings.items_short)[other]
+        } else {
+          count_short(@entries.key_at(other), @on_hand)
+        }
+    }
+
     was_short = @standings.items_short[id]
     short = if is_rise { was_short - 1 } else { was_short + 1 }
     @standings.set(id, short)
@@ -160,11 +225,16 @@ fn IngredientMap.set_level(edit self, item: read Item, level: Int, edit report: 
 // Returns the keys of the entries that the stock covers, in no particular order. Each is judged
 // alone, so the stock may not be enough for two of them together.
 pub fn IngredientMap.possible(self) -> List<Bag<Item>> {
+  claim every needs: Bag<Item> { result.has(needs) == (@has(needs) and @covers(needs)) }
+  claim are_distinct(result)
+
   @standings.possible.map(id => @entries.key_at(id))
 }
 
 // Returns true if there's an entry with this key, and the stock covers it.
 pub fn IngredientMap.is_possible(self, needs: Bag<Item>) -> Bool {
+  claim result == (@has(needs) and @covers(needs))
+
   @entries.position(needs) is some(id) and @standings.items_short[id] == 0
 }
 
@@ -180,10 +250,73 @@ pub fn IngredientMap.shortfall(self, needs: Bag<Item>) -> Bag<Item> {
   needs.minus(item => @in_stock(item))
 }
 
+// Returns how many different items a near miss may be short of.
+pub fn IngredientMap.near_limit(self) -> Size { @standings.near_limit }
+
 // Returns the entries that fall just short, with what each lacks, in no particular order.
 pub fn IngredientMap.near_misses(self) -> List<NearMiss<Item>> {
   @standings.near.map(id => {
     needs = @entries.key_at(id)
     NearMiss { needs, lacks: @shortfall(needs) }
   })
+}
+
+// The claims above are written in these terms, which are never compiled.
+
+// Whether the stock has at least as much of every item as the bag does.
+pub spec fn IngredientMap.covers(self, needs: Bag<Item>) -> Bool {
+  every portion in needs.portions() { @in_stock(portion.item) >= portion.count }
+}
+
+// Whether the stock, the limit and every entry but one are as they were before.
+spec fn IngredientMap.keeps_all_but(
+  self,
+  needs: Bag<Item>,
+  before: IngredientMap<Item, V>,
+) -> Bool {
+  identical(@on_hand, before.on_hand)
+    and @near_limit() == before.near_limit()
+    and every other: Bag<Item> { other == needs or identical(@get(other), before.get(other)) }
+}
+
+// How many different items of the bag a stock has too few of.
+spec fn count_short<Item: Key + Ordered + Copy + Owned>(
+  needs: Bag<Item>,
+  stock: Map<Item, Count>,
+) -> Int {
+  needs.portions().count(portion => (stock.get(portion.item) else 0) < portion.count)
+}
+
+spec fn are_distinct<T: Equal + Exact>(xs: [T]) -> Bool {
+  every j in 0..xs.size {
+    every i in 0..j { xs[i] != xs[j] }
+  }
+}
+
+// A change to one item only matters to a bag through the threshold for that item.
+proof fn one_item_changes<Item: Key + Ordered + Copy + Owned>(
+  needs: Bag<Item>,
+  before: Map<Item, Count>,
+  after: Map<Item, Count>,
+  item: Item,
+) {
+  require every other: Item { other == item or before.get(other) == after.get(other) }
+
+  claim count_short(needs, after) - Int((after.get(item) else 0) < needs.count(item))
+    == count_short(needs, before) - Int((before.get(item) else 0) < needs.count(item))
+
+  if needs.portions().find_where(portion => portion.item == item) is some(at) {
+    count_differs_at(
+      needs.portions(),
+      at,
+      portion => (after.get(portion.item) else 0) < portion.count,
+      portion => (before.get(portion.item) else 0) < portion.count,
+    )
+  } else {
+    count_same(
+      needs.portions(),
+      portion => (after.get(portion.item) else 0) < portion.count,
+      portion => (before.get(portion.item) else 0) < portion.count,
+    )
+  }
 }
