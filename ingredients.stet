@@ -3,7 +3,7 @@
 
 pub module
 
-import ./bag
+import ./bag { total_of }
 import ./standings { Standings }
 import ./thresholds { Id, Thresholds }
 
@@ -126,20 +126,76 @@ pub fn IngredientMap.stock(self) -> Bag<Item> {
 // It fails, and changes nothing, if an item would end up below zero or with more than an Int holds.
 pub fn IngredientMap.apply(edit self, changes: [(Item, Int)]) -> Report<Item>
     fails CountError<Item> {
-  var falls = List<(Item, Int)>(), rises = List<(Item, Int)>()
-  for (item, total) in bag.totals(changes) {
-    exact = total + @in_stock(item)
-    if exact < 0 { fail :negative(item) }
-    level = Int.of(exact) else fail :too_large(item)
-    if total < 0 { falls.push((item, level)) }
-    if total > 0 { rises.push((item, level)) }
+  claim fails == any item: Item {
+    not 0 <= (old self).in_stock(item) + total_of(changes, item) <= Int.max_value()
   }
+
+  claim if fails { identical(self, old self) }
+  claim if succeeds {
+    every item: Item {
+      @in_stock(item) == (old self).in_stock(item) + total_of(changes, item)
+    }
+  }
+
+  claim if succeeds { result.is_net_difference(old self, self) }
+  claim @has_same_entries(old self)
+
+  levels = @levels_after(changes)
 
   // Each item moves once, and the falls come first. An entry that a fall rules out thus stays out,
   // and one that a rise allows stays allowed, so nothing that's reported has to be taken back.
   var report = Report<Item> {}
-  for (item, level) in falls { @set_level(item, level, edit report) }
-  for (item, level) in rises { @set_level(item, level, edit report) }
+  for at, level in levels {
+    invariant @has_same_entries(old self) and report.is_net_difference(old self, self)
+    invariant every item: Item {
+      @in_stock(item)
+        == (old self).in_stock(item)
+          + if levels[..at].any(done => done.0 == item) {
+            min(total_of(changes, item), 0)
+          } else {
+            0
+          }
+    }
+
+    spec previous = self
+    if level.1 < @in_stock(level.0) { @set_level(level.0, level.1, edit report) }
+    prove every needs: Bag<Item> {
+      if @covers(needs) { previous.covers(needs) }
+    }
+
+    prove every needs: Bag<Item> {
+      if previous.covers(needs) { (old self).covers(needs) }
+    }
+  }
+
+  spec lowest = self
+  prove every item: Item {
+    lowest.in_stock(item) == (old self).in_stock(item) + min(total_of(changes, item), 0)
+  }
+
+  for at, level in levels {
+    invariant @has_same_entries(old self) and report.is_net_difference(old self, self)
+    invariant every item: Item {
+      @in_stock(item)
+        == lowest.in_stock(item)
+          + if levels[..at].any(done => done.0 == item) {
+            max(total_of(changes, item), 0)
+          } else {
+            0
+          }
+    }
+
+    spec previous = self
+    if level.1 > @in_stock(level.0) { @set_level(level.0, level.1, edit report) }
+    prove every needs: Bag<Item> {
+      if previous.covers(needs) { @covers(needs) }
+    }
+
+    prove every needs: Bag<Item> {
+      if @covers(needs) and (old self).covers(needs) { previous.covers(needs) }
+    }
+  }
+
   report
 }
 
@@ -160,6 +216,29 @@ pub fn IngredientMap.take_stock(edit self, items: Bag<Item>) -> Report<Item>
   @apply(items.portions().map(portion => (portion.item, -portion.count)))
 }
 
+// Returns how much there would be of each item that the changes name.
+fn IngredientMap.levels_after(self, changes: [(Item, Int)]) -> List<(Item, Int)>
+    fails CountError<Item> {
+  claim fails == any item: Item {
+    not 0 <= @in_stock(item) + total_of(changes, item) <= Int.max_value()
+  }
+
+  claim if succeeds {
+    (every level in result {
+      0 <= level.1 == @in_stock(level.0) + total_of(changes, level.0)
+    })
+      and every item: Item {
+        total_of(changes, item) == 0 or result.any(level => level.0 == item)
+      }
+  }
+
+  bag.totals(changes).map(((item, total)) => {
+    level = total + @in_stock(item)
+    if level < 0 { fail CountError<Item>.negative(item) }
+    (item, Int.of(level) else fail CountError<Item>.too_large(item))
+  })
+}
+
 // Sets the stock of one item, and updates the entries whose threshold that crosses.
 fn IngredientMap.set_level(edit self, item: read Item, level: Int, edit report: Report<Item>) {
   proved require level >= 0
@@ -167,7 +246,16 @@ fn IngredientMap.set_level(edit self, item: read Item, level: Int, edit report: 
     @in_stock(other) == if other == item { level } else { (old self).in_stock(other) }
   }
 
-  claim identical(@entries, old @entries) and @near_limit() == (old self).near_limit()
+  claim @has_same_entries(old self)
+  claim every needs: Bag<Item> {
+    report.now_possible.count_of(needs)
+      == (old report).now_possible.count_of(needs) + Int(@gained(needs, old self))
+  }
+
+  claim every needs: Bag<Item> {
+    report.now_impossible.count_of(needs)
+      == (old report).now_impossible.count_of(needs) + Int((old self).gained(needs, self))
+  }
 
   before = @in_stock(item)
   if level == 0 { @on_hand.swap_remove(item) } else { @on_hand.set(item, level) }
@@ -212,11 +300,40 @@ fn IngredientMap.set_level(edit self, item: read Item, level: Int, edit report: 
         }
     }
 
+    invariant every needs: Bag<Item> {
+      report.now_possible.count_of(needs)
+        == (old report).now_possible.count_of(needs) + Int(
+          @entries.position(needs) is some(other)
+            and crossed[..at].has(other)
+            and count_short(needs, @on_hand) == 0
+        )
+    }
+
+    invariant every needs: Bag<Item> {
+      report.now_impossible.count_of(needs)
+        == (old report).now_impossible.count_of(needs) + Int(
+          @entries.position(needs) is some(other)
+            and crossed[..at].has(other)
+            and count_short(needs, old @on_hand) == 0
+        )
+    }
+
     was_short = @standings.items_short[id]
     short = if is_rise { was_short - 1 } else { was_short + 1 }
     @standings.set(id, short)
     if short == 0 { report.now_possible.push(@entries.key_at(id)) }
     if was_short == 0 { report.now_impossible.push(@entries.key_at(id)) }
+  }
+
+  prove every needs: Bag<Item> { @covers(needs) == (count_short(needs, @on_hand) == 0) }
+  prove every needs: Bag<Item> {
+    (old self).covers(needs) == (count_short(needs, old @on_hand) == 0)
+  }
+
+  prove every needs: Bag<Item> {
+    if @entries.position(needs) is some(id) {
+      crossed.has(id) == (count_short(needs, @on_hand) != count_short(needs, old @on_hand))
+    }
   }
 }
 
@@ -266,6 +383,30 @@ pub fn IngredientMap.near_misses(self) -> List<NearMiss<Item>> {
 // Whether the stock has at least as much of every item as the bag does.
 pub spec fn IngredientMap.covers(self, needs: Bag<Item>) -> Bool {
   every portion in needs.portions() { @in_stock(portion.item) >= portion.count }
+}
+
+// Whether this map has an entry that its stock covers, and the other map's doesn't.
+spec fn IngredientMap.gained(self, needs: Bag<Item>, other: IngredientMap<Item, V>) -> Bool {
+  @has(needs) and @covers(needs) and not other.covers(needs)
+}
+
+// Whether the report lists each entry that changed sides once, on its new side, and nothing else.
+pub spec fn Report.is_net_difference<Item: Key + Ordered + Copy + Owned, V: Owned>(
+  self,
+  before: IngredientMap<Item, V>,
+  after: IngredientMap<Item, V>,
+) -> Bool {
+  (every needs: Bag<Item> {
+    @now_possible.count_of(needs) == Int(after.gained(needs, before))
+  })
+    and every needs: Bag<Item> {
+      @now_impossible.count_of(needs) == Int(before.gained(needs, after))
+    }
+}
+
+// Whether the entries and the limit are as they were before.
+spec fn IngredientMap.has_same_entries(self, before: IngredientMap<Item, V>) -> Bool {
+  identical(@entries, before.entries) and @near_limit() == before.near_limit()
 }
 
 // Whether the stock, the limit and every entry but one are as they were before.
