@@ -114,6 +114,24 @@ internal fn Bag.minus(self, taken: fn(Item) -> Int) -> Bag<Item> {
   Bag { sorted: Frozen.of(left) }
 }
 
+// Returns each item with its count times `sign`.
+internal fn Bag.as_changes(self, sign: Int) -> List<(Item, Int)> {
+  require sign == 1 or sign == -1
+  claim every item: Item { total_of(result, item) == sign * @count(item) }
+
+  var changes = List<(Item, Int)>()
+  for at, portion in @portions() {
+    invariant every item: Item {
+      total_of(changes, item)
+        == if @portions()[..at].any(done => done.item == item) { sign * @count(item) } else { 0 }
+    }
+
+    changes.push((portion.item, sign * portion.count))
+  }
+
+  changes
+}
+
 // Adds up each item's amounts, and returns the totals in ascending order of item. No list is long
 // enough to overflow an i128.
 pub fn totals<Item: Key + Ordered + Copy + Owned>(pairs: [(Item, Int)]) -> List<(Item, i128)> {

@@ -202,18 +202,48 @@ pub fn IngredientMap.apply(edit self, changes: [(Item, Int)]) -> Report<Item>
 // Like `apply`, for a single change.
 pub fn IngredientMap.adjust(edit self, item: read Item, amount: Int) -> Report<Item>
     fails CountError<Item> {
+  claim fails == not 0 <= (old self).in_stock(item) + amount <= Int.max_value()
+  claim if succeeds {
+    result.is_net_difference(old self, self) and @has_same_entries(old self) and every other: Item {
+      @in_stock(other) == (old self).in_stock(other) + if other == item { amount } else { 0 }
+    }
+  } else {
+    identical(self, old self)
+  }
+
   @apply([(item, amount)])
 }
 
 // Adds all that's in a bag to the stock, as one batch.
 pub fn IngredientMap.add_stock(edit self, items: Bag<Item>) -> Report<Item> fails CountError<Item> {
-  @apply(items.portions().map(portion => (portion.item, Int(portion.count))))
+  claim fails == any item: Item {
+    (old self).in_stock(item) + items.count(item) > Int.max_value()
+  }
+
+  claim if succeeds {
+    result.is_net_difference(old self, self) and @has_same_entries(old self) and every item: Item {
+      @in_stock(item) == (old self).in_stock(item) + items.count(item)
+    }
+  } else {
+    identical(self, old self)
+  }
+
+  @apply(items.as_changes(1))
 }
 
 // Takes all that's in a bag out of the stock, as one batch. To make an entry, pass its key.
 pub fn IngredientMap.take_stock(edit self, items: Bag<Item>) -> Report<Item>
     fails CountError<Item> {
-  @apply(items.portions().map(portion => (portion.item, -portion.count)))
+  claim fails == not (old self).covers(items)
+  claim if succeeds {
+    result.is_net_difference(old self, self) and @has_same_entries(old self) and every item: Item {
+      @in_stock(item) == (old self).in_stock(item) - items.count(item)
+    }
+  } else {
+    identical(self, old self)
+  }
+
+  @apply(items.as_changes(-1))
 }
 
 // Returns how much there would be of each item that the changes name.
@@ -345,7 +375,7 @@ pub fn IngredientMap.possible(self) -> List<Bag<Item>> {
   claim every needs: Bag<Item> { result.has(needs) == (@has(needs) and @covers(needs)) }
   claim are_distinct(result)
 
-  @standings.possible.map(id => @entries.key_at(id))
+  @keys_of(@standings.possible)
 }
 
 // Returns true if there's an entry with this key, and the stock covers it.
@@ -357,6 +387,13 @@ pub fn IngredientMap.is_possible(self, needs: Bag<Item>) -> Bool {
 
 // Returns how many times over the stock covers `needs`, which doesn't have to be a key of the map.
 pub fn IngredientMap.times(self, needs: Bag<Item>) -> Times {
+  claim (result is :unlimited) == needs.is_empty()
+  claim if result is :up_to(times) {
+    times >= 0
+      and (every portion in needs.portions() { times * portion.count <= @in_stock(portion.item) })
+      and any portion in needs.portions() { (times + 1) * portion.count > @in_stock(portion.item) }
+  }
+
   fewest = needs.portions().map(portion => @in_stock(portion.item) / portion.count).min()
   if fewest is some(times) { :up_to(times) } else { :unlimited }
 }
@@ -364,6 +401,10 @@ pub fn IngredientMap.times(self, needs: Bag<Item>) -> Times {
 // Returns the least that the stock would have to gain to cover `needs`, which is nothing if it
 // already does. `needs` doesn't have to be a key of the map.
 pub fn IngredientMap.shortfall(self, needs: Bag<Item>) -> Bag<Item> {
+  claim every item: Item {
+    result.count(item) == max(needs.count(item) - @in_stock(item), 0)
+  }
+
   needs.minus(item => @in_stock(item))
 }
 
@@ -372,10 +413,34 @@ pub fn IngredientMap.near_limit(self) -> Size { @standings.near_limit }
 
 // Returns the entries that fall just short, with what each lacks, in no particular order.
 pub fn IngredientMap.near_misses(self) -> List<NearMiss<Item>> {
-  @standings.near.map(id => {
-    needs = @entries.key_at(id)
-    NearMiss { needs, lacks: @shortfall(needs) }
-  })
+  claim every needs: Bag<Item> {
+    result.any(miss => miss.needs == needs)
+      == (@has(needs) and 1 <= count_short(needs, @on_hand) <= @near_limit())
+  }
+
+  claim are_distinct(result.map(miss => miss.needs))
+  claim every miss in result { @is_shortfall(miss.lacks, miss.needs) }
+
+  keys = @keys_of(@standings.near)
+  var misses = List<NearMiss<Item>>()
+  for at, needs in keys {
+    invariant misses.size == at and every i in 0..at { misses[i].needs == keys[i] }
+    invariant every miss in misses { @is_shortfall(miss.lacks, miss.needs) }
+
+    misses.push(NearMiss { needs, lacks: @shortfall(needs) })
+  }
+
+  misses
+}
+
+fn IngredientMap.keys_of(self, ids: Set<Id>) -> List<Bag<Item>> {
+  claim every needs: Bag<Item> {
+    result.has(needs) == (@entries.position(needs) is some(id) and ids.has(id))
+  }
+
+  claim are_distinct(result)
+
+  ids.map(id => @entries.key_at(id))
 }
 
 // The claims above are written in these terms, which are never compiled.
@@ -383,6 +448,13 @@ pub fn IngredientMap.near_misses(self) -> List<NearMiss<Item>> {
 // Whether the stock has at least as much of every item as the bag does.
 pub spec fn IngredientMap.covers(self, needs: Bag<Item>) -> Bool {
   every portion in needs.portions() { @in_stock(portion.item) >= portion.count }
+}
+
+// Whether `lacks` has just as much of each item as the stock is short of.
+pub spec fn IngredientMap.is_shortfall(self, lacks: Bag<Item>, needs: Bag<Item>) -> Bool {
+  every item: Item {
+    lacks.count(item) == max(needs.count(item) - @in_stock(item), 0)
+  }
 }
 
 // Whether this map has an entry that its stock covers, and the other map's doesn't.

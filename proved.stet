@@ -1,6 +1,7 @@
 // Rules about several calls. This file is only here for its proofs, and can't be imported.
 
 import ./bag { Bag, total_of }
+import ./ingredients { IngredientMap }
 
 // Two bags are the same key exactly when they have the same count of every item.
 pub proof fn only_counts_matter(a: Bag<Text>, b: Bag<Text>) {
@@ -28,4 +29,46 @@ pub proof fn order_is_ignored(a: [(Text, Int)], b: [(Text, Int)]) {
   prove every item: Text { total_of(a, item) == total_of(b, item) }
 
   if Bag.of(a) returns first { only_counts_matter(first, Bag.of(b)) }
+}
+
+// Adding an entry's shortfall is never refused, and makes the entry possible. If it wasn't before,
+// the report says so.
+pub fn add_shortfall(edit map: IngredientMap<Text, Int>, needs: Bag<Text>) -> Bool {
+  require map.has(needs)
+  claim succeeds and result
+
+  was_possible = map.is_possible(needs)
+  report = map.add_stock(map.shortfall(needs))
+  map.possible().has(needs) and report.now_possible.has(needs) != was_possible
+}
+
+// The same goes for what any near miss is said to lack.
+pub fn add_what_is_lacking(edit map: IngredientMap<Text, Int>, pick: Size) -> Bool {
+  claim succeeds and result
+
+  misses = map.near_misses()
+  miss = misses.get(pick) else return true
+  prove map.has(miss.needs) and not map.covers(miss.needs)
+  prove map.is_shortfall(miss.lacks, miss.needs)
+  report = map.add_stock(miss.lacks)
+  prove map.covers(miss.needs)
+  prove report.now_possible.count_of(miss.needs) == 1
+  report.now_possible.has(miss.needs) and map.is_possible(miss.needs)
+}
+
+// Nobody is sent to get more than they need: whatever makes an entry possible has at least its
+// shortfall in it.
+pub fn add_anything(edit map: IngredientMap<Text, Int>, needs: Bag<Text>, added: Bag<Text>) {
+  claim if succeeds and map.is_possible(needs) {
+    every item: Text { added.count(item) >= (old map).shortfall(needs).count(item) }
+  }
+
+  _ = map.add_stock(added)
+}
+
+// Nobody starts on something that they can't finish: an entry that's listed can be made.
+pub fn make_listed(edit map: IngredientMap<Text, Int>, needs: Bag<Text>) {
+  claim if (old map).possible().has(needs) { succeeds }
+
+  _ = map.take_stock(needs)
 }
