@@ -63,9 +63,8 @@ pub fn Bag.of(pairs: [(Item, Int)]) -> Bag<Item> fails CountError<Item> {
 pub fn Bag.of_items(items: [Item]) -> Bag<Item> {
   claim every item: Item { result.count(item) == items.count(each => each == item) }
 
-  portions =
-    totals(items.map(item => (item, 1))).map(((item, total)) => Portion { item, count: Int(total) })
-  Bag { sorted: Frozen.of(portions) }
+  // No list is long enough for a count to overflow.
+  Bag.of(items.map(item => (item, 1))) catch _ { never }
 }
 
 // Makes a bag from portions that are all of different items.

@@ -3,6 +3,8 @@
 
 pub module
 
+must only panic explicitly
+
 import ./bag { total_of }
 import ./standings { Standings }
 import ./thresholds { Id, Thresholds }
@@ -23,7 +25,7 @@ pub type IngredientMap<Item: Key + Ordered + Copy + Owned, V: Owned> {
   claim every id in 0..@entries.size {
     @standings.items_short[id] == count_short(@entries.key_at(id), @on_hand)
   }
-  claim every item: Item, amount: Int, id: Int {
+  claim every item: Item, amount: Int, id: Id {
     @thresholds.has(item, amount, id)
       == (0 <= id < @entries.size and amount > 0 and @entries.key_at(id).count(item) == amount)
   }
@@ -434,6 +436,7 @@ pub fn IngredientMap.near_misses(self) -> List<NearMiss<Item>> {
 }
 
 fn IngredientMap.keys_of(self, ids: Set<Id>) -> List<Bag<Item>> {
+  proved require every id in ids { 0 <= id < @entries.size }
   claim every needs: Bag<Item> {
     result.has(needs) == (@entries.position(needs) is some(id) and ids.has(id))
   }

@@ -9,10 +9,10 @@ pub type Standings {
   pub readonly near: Set<Id> = Set(),
 }
   claim every id: Id {
-    @possible.has(id) == (id < @items_short.size and @items_short[id] == 0)
+    @possible.has(id) == (0 <= id < @items_short.size and @items_short[id] == 0)
   }
   claim every id: Id {
-    @near.has(id) == (id < @items_short.size and 1 <= @items_short[id] <= @near_limit)
+    @near.has(id) == (0 <= id < @items_short.size and 1 <= @items_short[id] <= @near_limit)
   }
 
 pub fn Standings.new(near_limit: Size) -> Standings { Standings { near_limit } }
@@ -25,7 +25,7 @@ pub fn Standings.push(edit self, short: Size) {
 }
 
 pub fn Standings.set(edit self, id: Id, short: Size) {
-  require id < @items_short.size
+  require 0 <= id < @items_short.size
 
   before = replace(edit @items_short[id], short)
   update_list(edit @possible, id, before == 0, short == 0)
@@ -34,7 +34,7 @@ pub fn Standings.set(edit self, id: Id, short: Size) {
 
 // Removes an entry, and gives its id to the last one.
 pub fn Standings.swap_remove(edit self, id: Id) {
-  require id < @items_short.size
+  require 0 <= id < @items_short.size
 
   last = @items_short.size - 1
   @set(id, @items_short[last])

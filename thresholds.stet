@@ -4,35 +4,35 @@ import sorted { SortedMap }
 import ./bag { Bag }
 
 // An entry's number, which is its position in the map.
-pub type Id = Size
+pub type Id = Int
 
 // Each key is an amount and an entry that needs it. An item that no entry needs has no ladder.
-type Ladder = SortedMap<(Int, Int), ()>
+type Ladder = SortedMap<(Int, Id), ()>
 
 pub type Thresholds<Item: Key + Ordered + Copy + Owned> { ladders: Map<Item, Ladder> }
   claim every _, ladder in @ladders { ladder.is_valid() }
 
 // Whether the entry is recorded as needing this amount of the item.
-pub spec fn Thresholds.has(self, item: Item, amount: Int, id: Int) -> Bool {
+pub spec fn Thresholds.has(self, item: Item, amount: Int, id: Id) -> Bool {
   @ladders.get(item) is some(ladder) and ladder.has((amount, id))
 }
 
 pub fn Thresholds.new() -> Thresholds<Item> {
-  claim every item: Item, amount: Int, id: Int { not result.has(item, amount, id) }
+  claim every item: Item, amount: Int, id: Id { not result.has(item, amount, id) }
 
   Thresholds { ladders: Map() }
 }
 
 // Records each quantity that an entry needs.
 pub fn Thresholds.add(edit self, id: Id, needs: Bag<Item>) {
-  claim every item: Item, amount: Int, other: Int {
+  claim every item: Item, amount: Int, other: Id {
     @has(item, amount, other)
       == ((old self).has(item, amount, other)
         or (other == id and amount > 0 and needs.count(item) == amount))
   }
 
   for at, portion in needs.portions() {
-    invariant every item: Item, amount: Int, other: Int {
+    invariant every item: Item, amount: Int, other: Id {
       @has(item, amount, other)
         == ((old self).has(item, amount, other)
           or (other == id and any i in 0..at {
@@ -44,8 +44,8 @@ pub fn Thresholds.add(edit self, id: Id, needs: Bag<Item>) {
   }
 }
 
-fn Thresholds.add_rung(edit self, item: read Item, amount: Int, id: Int) {
-  claim every i: Item, a: Int, other: Int {
+fn Thresholds.add_rung(edit self, item: read Item, amount: Int, id: Id) {
+  claim every i: Item, a: Int, other: Id {
     @has(i, a, other)
       == ((old self).has(i, a, other) or (i == item and a == amount and other == id))
   }
@@ -56,14 +56,15 @@ fn Thresholds.add_rung(edit self, item: read Item, amount: Int, id: Int) {
 
 // Undoes an `add` that had the same arguments.
 pub fn Thresholds.remove(edit self, id: Id, needs: Bag<Item>) {
-  claim every item: Item, amount: Int, other: Int {
+  proved require every portion in needs.portions() { @has(portion.item, portion.count, id) }
+  claim every item: Item, amount: Int, other: Id {
     @has(item, amount, other)
       == ((old self).has(item, amount, other)
         and not (other == id and amount > 0 and needs.count(item) == amount))
   }
 
   for at, portion in needs.portions() {
-    invariant every item: Item, amount: Int, other: Int {
+    invariant every item: Item, amount: Int, other: Id {
       @has(item, amount, other)
         == ((old self).has(item, amount, other)
           and not (other == id and any i in 0..at {
@@ -75,8 +76,9 @@ pub fn Thresholds.remove(edit self, id: Id, needs: Bag<Item>) {
   }
 }
 
-fn Thresholds.remove_rung(edit self, item: read Item, amount: Int, id: Int) {
-  claim every i: Item, a: Int, other: Int {
+fn Thresholds.remove_rung(edit self, item: read Item, amount: Int, id: Id) {
+  proved require @has(item, amount, id)
+  claim every i: Item, a: Int, other: Id {
     @has(i, a, other)
       == ((old self).has(i, a, other) and not (i == item and a == amount and other == id))
   }
@@ -93,13 +95,13 @@ pub fn Thresholds.between(self, item: read Item, low: Int, high: Int) -> List<Id
     any amount: Int { low < amount <= high and @has(item, amount, id) }
   }
 
-  claim every amount: Int, id: Int {
+  claim every amount: Int, id: Id {
     if low < amount <= high and @has(item, amount, id) {
       any found in result { found == id }
     }
   }
 
-  claim if every a: Int, b: Int, id: Int {
+  claim if every a: Int, b: Int, id: Id {
     if @has(item, a, id) and @has(item, b, id) { a == b }
   } {
     every j in 0..result.size {
@@ -115,7 +117,7 @@ pub fn Thresholds.between(self, item: read Item, low: Int, high: Int) -> List<Id
     low < rung.key.0 <= high and @has(item, rung.key.0, rung.key.1)
   }
 
-  prove every amount: Int, id: Int {
+  prove every amount: Int, id: Id {
     if low < amount <= high and @has(item, amount, id) {
       any rung in rungs { rung.key.0 == amount and rung.key.1 == id }
     }
@@ -126,7 +128,7 @@ pub fn Thresholds.between(self, item: read Item, low: Int, high: Int) -> List<Id
     every i in 0..j { rungs[i].key != rungs[j].key }
   }
 
-  ids = crossed.map((rung, _) => Id(rung.1))
+  ids = crossed.map((rung, _) => rung.1)
   prove ids.size == rungs.size
   prove every i in 0..ids.size { ids[i] == rungs[i].key.1 }
   ids
