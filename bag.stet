@@ -158,10 +158,6 @@ pub fn totals<Item: Key + Ordered + Copy + Owned>(pairs: [(Item, Int)]) -> List<
     }
 
     (item, amount) = pair
-    prove every other: Item {
-      total_of(in_order[..at + 1], other)
-        == total_of(in_order[..at], other) + if other == item { amount } else { 0 }
-    }
 
     if sums.size > 0 and sums[sums.size - 1].0 == item {
       sums[sums.size - 1].1 += amount

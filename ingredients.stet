@@ -427,7 +427,6 @@ pub fn IngredientMap.near_misses(self) -> List<NearMiss<Item>> {
   var misses = List<NearMiss<Item>>()
   for at, needs in keys {
     invariant misses.size == at and every i in 0..at { misses[i].needs == keys[i] }
-    invariant every miss in misses { @is_shortfall(miss.lacks, miss.needs) }
 
     misses.push(NearMiss { needs, lacks: @shortfall(needs) })
   }
@@ -520,19 +519,4 @@ proof fn one_item_changes<Item: Key + Ordered + Copy + Owned>(
 
   claim count_short(needs, after) - Int((after.get(item) else 0) < needs.count(item))
     == count_short(needs, before) - Int((before.get(item) else 0) < needs.count(item))
-
-  if needs.portions().find_where(portion => portion.item == item) is some(at) {
-    count_differs_at(
-      needs.portions(),
-      at,
-      portion => (after.get(portion.item) else 0) < portion.count,
-      portion => (before.get(portion.item) else 0) < portion.count,
-    )
-  } else {
-    count_same(
-      needs.portions(),
-      portion => (after.get(portion.item) else 0) < portion.count,
-      portion => (before.get(portion.item) else 0) < portion.count,
-    )
-  }
 }

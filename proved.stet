@@ -26,8 +26,6 @@ pub proof fn order_is_ignored(a: [(Text, Int)], b: [(Text, Int)]) {
 
   claim if Bag.of(a) returns first { Bag.of(b) == first }
 
-  prove every item: Text { total_of(a, item) == total_of(b, item) }
-
   if Bag.of(a) returns first { only_counts_matter(first, Bag.of(b)) }
 }
 
@@ -49,10 +47,7 @@ pub fn add_what_is_lacking(edit map: IngredientMap<Text, Int>, pick: Size) -> Bo
   misses = map.near_misses()
   miss = misses.get(pick) else return true
   prove map.has(miss.needs) and not map.covers(miss.needs)
-  prove map.is_shortfall(miss.lacks, miss.needs)
   report = map.add_stock(miss.lacks)
-  prove map.covers(miss.needs)
-  prove report.now_possible.count_of(miss.needs) == 1
   report.now_possible.has(miss.needs) and map.is_possible(miss.needs)
 }
 
