@@ -1,6 +1,5 @@
 // Compares the map with a plain model, which works everything out afresh from the spec's words.
 
-import arrays
 import ingredients { Bag, CountError, IngredientMap, Report, Times }
 
 // With three items and small amounts, steps often meet at the same key or threshold.
@@ -28,7 +27,9 @@ fn covers(stock: Counts, needs: Counts) -> Bool {
 }
 
 fn Model.lacks(self, needs: Counts) -> Counts {
-  arrays.map([0, 1, 2], item => max(needs[item] - @stock[item], 0))
+  var missing = [0; 3]
+  for item in 0..3 { missing[item] = max(needs[item] - @stock[item], 0) }
+  missing
 }
 
 fn Model.is_near(self, needs: Counts) -> Bool {
