@@ -158,7 +158,6 @@ pub fn totals<Item: Key + Ordered + Copy + Owned>(pairs: [(Item, Int)]) -> List<
     }
 
     (item, amount) = pair
-
     if sums.size > 0 and sums[sums.size - 1].0 == item {
       sums[sums.size - 1].1 += amount
     } else {

@@ -3,8 +3,6 @@
 
 pub module
 
-must only panic explicitly
-
 import ./bag { total_of }
 import ./standings { Standings }
 import ./thresholds { Id, Thresholds }
@@ -21,10 +19,12 @@ pub type IngredientMap<Item: Key + Ordered + Copy + Owned, V: Owned> {
   thresholds: Thresholds<Item>,
   standings: Standings,
 }
+  // Every entry's count of the items that it's short of is up to date.
   claim @standings.items_short.size == @entries.size
   claim every id in 0..@entries.size {
     @standings.items_short[id] == count_short(@entries.key_at(id), @on_hand)
   }
+  // There's a threshold for each quantity in each key, and no others.
   claim every item: Item, amount: Int, id: Id {
     @thresholds.has(item, amount, id)
       == (0 <= id < @entries.size and amount > 0 and @entries.key_at(id).count(item) == amount)
@@ -294,6 +294,8 @@ fn IngredientMap.set_level(edit self, item: read Item, level: Int, edit report: 
 
   is_rise = level > before
   crossed = @thresholds.between(item, min(before, level), max(before, level))
+
+  // Those are the entries whose count changes, each listed once, and it changes by one.
   prove every j in 0..crossed.size {
     every i in 0..j { crossed[i] != crossed[j] }
   }
@@ -357,6 +359,7 @@ fn IngredientMap.set_level(edit self, item: read Item, level: Int, edit report: 
     if was_short == 0 { report.now_impossible.push(@entries.key_at(id)) }
   }
 
+  // The invariants speak of counts and ids, and the claims of what's covered.
   prove every needs: Bag<Item> { @covers(needs) == (count_short(needs, @on_hand) == 0) }
   prove every needs: Bag<Item> {
     (old self).covers(needs) == (count_short(needs, old @on_hand) == 0)
@@ -389,7 +392,7 @@ pub fn IngredientMap.is_possible(self, needs: Bag<Item>) -> Bool {
 
 // Returns how many times over the stock covers `needs`, which doesn't have to be a key of the map.
 pub fn IngredientMap.times(self, needs: Bag<Item>) -> Times {
-  claim (result is :unlimited) == needs.is_empty()
+  claim (result is :unlimited) == needs.portions().is_empty()
   claim if result is :up_to(times) {
     times >= 0
       and (every portion in needs.portions() { times * portion.count <= @in_stock(portion.item) })
@@ -434,6 +437,7 @@ pub fn IngredientMap.near_misses(self) -> List<NearMiss<Item>> {
   misses
 }
 
+// Returns the key of each entry on one of the live lists.
 fn IngredientMap.keys_of(self, ids: Set<Id>) -> List<Bag<Item>> {
   proved require every id in ids { 0 <= id < @entries.size }
   claim every needs: Bag<Item> {

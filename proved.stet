@@ -1,5 +1,9 @@
 // Rules about several calls. This file is only here for its proofs, and can't be imported.
 
+// This covers the modules that are imported below. It can't go in ingredients.stet, since an
+// importer's release would then have to prove those guards again, and it rejects some of them.
+must only panic explicitly
+
 import ./bag { Bag, total_of }
 import ./ingredients { IngredientMap }
 

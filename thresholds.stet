@@ -6,7 +6,8 @@ import ./bag { Bag }
 // An entry's number, which is its position in the map.
 pub type Id = Int
 
-// Each key is an amount and an entry that needs it. An item that no entry needs has no ladder.
+// One item's thresholds. Each key, or rung, is an amount and an entry that needs it. An item that
+// no entry needs has no ladder.
 type Ladder = SortedMap<(Int, Id), ()>
 
 pub type Thresholds<Item: Key + Ordered + Copy + Owned> { ladders: Map<Item, Ladder> }
@@ -110,7 +111,7 @@ pub fn Thresholds.between(self, item: read Item, low: Int, high: Int) -> List<Id
   }
 
   ladder = @ladders.get(item) else return []
-  last_id = Int.max_value()
+  last_id = Int.max_value()  // So a bound comes after every rung that has its amount.
   crossed = ladder.iter().greater_than((low, last_id)).at_most((high, last_id))
   spec rungs = crossed.entries()
   prove every rung in rungs {
