@@ -1,0 +1,146 @@
+// Checks how much work the calls do. The test runner counts the steps, at about one for each
+// nanosecond, and a slow or busy machine doesn't change the count.
+
+import ingredients { Bag, IngredientMap }
+import runtime
+
+type Workshop = IngredientMap<Int, Int>
+
+// The two items whose stock changes. Each of the others belongs to a single entry.
+const bolt = 0
+const nut = 1
+
+// Stock changes move the bolts and nuts between a floor and this many more.
+const span = 3
+
+// Any look at each entry, threshold or stocked item of a crowd costs at least this many steps.
+const crowd_size = 10_000
+
+// What a crowd may add to a call, for searches of larger indexes.
+const search_steps = 1000
+
+fn steps_so_far() -> Int {
+  runtime.read(:test_steps) else panic("steps aren't counted here")
+}
+
+fn steps_of(call: fn()) -> Int {
+  before = steps_so_far()
+  call()
+  steps_so_far() - before
+}
+
+// Returns a map with `floor` bolts and nuts, and with entries at each threshold in the span above.
+fn small_map(floor: Int) -> Workshop {
+  var map = Workshop.new()
+  _ = map.apply([(bolt, floor), (nut, floor)])
+  for bolts in 1..=span {
+    for nuts in 1..=span {
+      map.put(Bag.of([(bolt, floor + bolts), (nut, floor + nuts)]), 0)
+    }
+  }
+
+  map
+}
+
+// Returns the same map, with a crowd of entries whose thresholds are all outside that span. Many
+// are right at its edges. Some are possible, some are near misses, and some are further off.
+fn crowded_map(floor: Int) -> Workshop {
+  var map = small_map(floor)
+  for n in 0..crowd_size {
+    own_item = 2 + n
+    amount = [floor, floor + span + 1, max(floor - n, 0), floor + span + n][n % 4]
+    map.put(Bag.of([(bolt, amount), (nut, amount), (own_item, 1 + n % 3)]), n)
+    _ = map.adjust(own_item, 2)
+  }
+
+  map
+}
+
+// A small map and a crowded one, which are given the same calls.
+type Twins { small: Workshop, crowded: Workshop }
+
+fn Twins.new(floor: Int) -> Twins {
+  Twins { small: small_map(floor), crowded: crowded_map(floor) }
+}
+
+fn Twins.expect_same_work(edit self, call: fn(edit Workshop)) {
+  alone = steps_of(() => call(edit @small))
+  in_crowd = steps_of(() => call(edit @crowded))
+  expect in_crowd <= alone + search_steps
+}
+
+// With a floor of 0, the items run out and come back. Otherwise the crowd is on both sides.
+const floors = [0, 2 * crowd_size]
+
+test "a rise or a fall of one item does no work for the rest of the map" {
+  var twins = Twins.new(each(floors))
+  for item in [bolt, nut] {
+    for amount in [0, 1, 2, -1, -2, span, -span, span] {
+      twins.expect_same_work((edit map) => _ = map.adjust(item, amount))
+    }
+  }
+}
+
+test "a batch does no work for the rest of the map, whichever way each item moves" {
+  var twins = Twins.new(each(floors))
+  levels = [0, 1, span].flat_map(bolts => [0, 1, span].map(nuts => (bolts, nuts)))
+  var now = (0, 0)
+  for from in levels {
+    for to in levels {
+      for next in [from, to] {
+        changes = [(nut, next.1 - now.1), (bolt, next.0 - now.0)]
+        twins.expect_same_work((edit map) => _ = map.apply(changes))
+        now = next
+      }
+    }
+  }
+}
+
+test "adding or taking a bag does no work for the rest of the map" {
+  var twins = Twins.new(each(floors))
+  parts = Bag.of([(bolt, span), (nut, 1)])
+  twins.expect_same_work((edit map) => _ = map.add_stock(parts))
+  twins.expect_same_work((edit map) => _ = map.take_stock(parts))
+}
+
+test "thresholds that a batch only passes on the way aren't crossed" {
+  floor = each(floors)
+  var twins = Twins.new(floor)
+  far = 4 * crowd_size
+  twins.expect_same_work((edit map) => _ = map.apply([(bolt, far), (nut, 1), (bolt, 1 - far)]))
+  twins.expect_same_work((edit map) => _ = map.apply([(nut, -floor), (bolt, -1), (nut, floor)]))
+}
+
+test "a batch that's refused crosses no thresholds" {
+  var twins = Twins.new(each(floors))
+  far = 4 * crowd_size
+  twins.expect_same_work((edit map) => {
+    expect map.apply([(bolt, far), (nut, -far)]) fails :negative(nut)
+  })
+}
+
+// Returns the most steps for each entry that it takes to make `count` entries possible in one
+// batch, or impossible again. Each needs its own amount of bolts, and an item of its own.
+fn steps_for_each_crossed(count: Int) -> Int {
+  var map = Workshop.new()
+  for n in 1..=count { map.put(Bag.of([(bolt, n), (nut + n, 1)]), n) }
+  rises = List.filled_by(count, n => (nut + count - n, 1)) + [(bolt, count)]
+  falls = rises.map(((item, amount)) => (item, -amount))
+  up = steps_of(() => { expect map.apply(rises).now_possible.size == count })
+  down = steps_of(() => { expect map.apply(falls).now_impossible.size == count })
+  max(up, down) / count
+}
+
+test "the work for each crossed threshold doesn't grow with how many are crossed" {
+  expect steps_for_each_crossed(8192) <= steps_for_each_crossed(128) * 3 / 2
+}
+
+test "crossing one threshold does no work for the rest of that entry's key" {
+  others = List.filled_by(crowd_size, n => (nut + n, 1))
+  var twins = Twins { small: Workshop.new(), crowded: Workshop.new() }
+  twins.small.put(Bag.of([(bolt, 1)]), 0)
+  twins.crowded.put(Bag.of(others + [(bolt, 1)]), 0)
+  _ = twins.crowded.apply(others)
+  twins.expect_same_work((edit map) => { expect map.adjust(bolt, 1).now_possible.size == 1 })
+  twins.expect_same_work((edit map) => { expect map.adjust(bolt, -1).now_impossible.size == 1 })
+}
