@@ -4,8 +4,10 @@
 // importer's release would then have to prove those guards again, and it rejects some of them.
 must only panic explicitly
 
+import cost
 import ./bag { Bag, total_of }
 import ./ingredients { IngredientMap }
+import ./thresholds { Id, Thresholds }
 
 // Two bags are the same key exactly when they have the same count of every item.
 pub proof fn only_counts_matter(a: Bag<Text>, b: Bag<Text>) {
@@ -70,4 +72,13 @@ pub fn make_listed(edit map: IngredientMap<Text, Int>, needs: Bag<Text>) {
   claim if (old map).possible().has(needs) { succeeds }
 
   _ = map.take_stock(needs)
+}
+
+// Finding the crossed thresholds takes a few steps for each, however many others there are. The
+// fixed part is enough for the binary searches of the largest index. This is only claimed of Int
+// items, since a longer Text takes longer to look up.
+pub fn find_crossed(thresholds: Thresholds<Int>, item: Int, low: Int, high: Int) -> List<Id> {
+  claim cost.steps() <= 10 * result.size + 1000
+
+  thresholds.between(item, low, high)
 }

@@ -144,3 +144,65 @@ test "crossing one threshold does no work for the rest of that entry's key" {
   twins.expect_same_work((edit map) => { expect map.adjust(bolt, 1).now_possible.size == 1 })
   twins.expect_same_work((edit map) => { expect map.adjust(bolt, -1).now_impossible.size == 1 })
 }
+
+// Returns a small map with a crowd that's on neither live list, since each of those entries is
+// short of two items. They were all on both lists once, and their items have been in stock.
+fn map_after_a_rush() -> Workshop {
+  var map = small_map(0)
+  for n in 0..crowd_size { map.put(Bag.of([(-1, 1), (2 + n, 1)]), n) }
+  rush = Bag.of(List.filled_by(crowd_size, n => (2 + n, 1)) + [(-1, 1)])
+  expect map.add_stock(rush).now_possible.size == crowd_size
+  _ = map.adjust(-1, -1)
+  expect map.near_misses().size == crowd_size
+  _ = map.adjust(-1, 1)
+  _ = map.take_stock(rush)
+  map
+}
+
+test "listing does no work for what isn't listed, even if it once was" {
+  var twins = Twins { small: small_map(0), crowded: map_after_a_rush() }
+  twins.expect_same_work((edit map) => _ = map.apply([(bolt, 2), (nut, 2)]))
+  twins.expect_same_work((edit map) => { expect map.possible().size == 4 })
+  twins.expect_same_work((edit map) => { expect map.near_misses().size == 4 })
+  twins.expect_same_work((edit map) => { expect map.stock().portions().size == 2 })
+}
+
+test "listing the near misses does no work for the possible entries or the stock" {
+  var twins = Twins { small: small_map(0), crowded: small_map(0) }
+  for n in 0..crowd_size {
+    twins.crowded.put(Bag.of([(2 + n, 1)]), n)
+    _ = twins.crowded.adjust(2 + n, 1)
+  }
+
+  twins.expect_same_work((edit map) => _ = map.adjust(bolt, 1))
+  twins.expect_same_work((edit map) => { expect map.near_misses().size == span })
+}
+
+// Returns the steps for each thing that's listed, of `count` near misses, keys and stocked items.
+fn steps_for_each_listed(count: Int) -> [Int; 3] {
+  var map = Workshop.new()
+  for n in 0..count {
+    map.put(Bag.of([(n, 2)]), n)
+    _ = map.adjust(n, 1)
+  }
+
+  [
+    steps_of(() => { expect map.near_misses().size == count }) / count,
+    steps_of(() => { expect map.keys().size == count }) / count,
+    steps_of(() => { expect map.stock().portions().size == count }) / count,
+  ]
+}
+
+test "the work for each thing that's listed doesn't grow with the length of the list" {
+  (short, long) = (steps_for_each_listed(128), steps_for_each_listed(8192))
+  for i in 0..3 { expect long[i] <= short[i] * 3 / 2 }
+}
+
+test "a call about one key does no work for the rest of the map" {
+  floor = each(floors)
+  var twins = Twins.new(floor)
+  needs = Bag.of([(bolt, floor + 1), (nut, floor + 1)])
+  twins.expect_same_work((edit map) => { expect map.has(needs) and not map.is_possible(needs) })
+  twins.expect_same_work((edit map) => { expect map.times(needs) == :up_to(0) })
+  twins.expect_same_work((edit map) => { expect map.shortfall(needs).count(bolt) == 1 })
+}
