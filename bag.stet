@@ -31,6 +31,8 @@ pub fn Bag.empty() -> Bag<Item> {
 pub fn Bag.of(pairs: [(Item, Int)]) -> Bag<Item> fails CountError<Item> {
   claim fails
     == (pairs.any(pair => pair.1 < 0) or any item: Item { total_of(pairs, item) > Int.max_value() })
+  claim if fails :negative(item) { pairs.any(pair => pair.0 == item and pair.1 < 0) }
+  claim if fails :too_large(item) { total_of(pairs, item) > Int.max_value() }
   claim if succeeds {
     every item: Item { result.count(item) == total_of(pairs, item) }
   }

@@ -127,10 +127,15 @@ pub fn IngredientMap.stock(self) -> Bag<Item> {
 // the amount is negative. Only an item's total matters, so the order of the changes doesn't.
 //
 // It fails, and changes nothing, if an item would end up below zero or with more than an Int holds.
+// If several would, the error names the first in the items' own order.
 pub fn IngredientMap.apply(edit self, changes: [(Item, Int)]) -> Report<Item>
     fails CountError<Item> {
   claim fails == any item: Item {
     not 0 <= (old self).in_stock(item) + total_of(changes, item) <= Int.max_value()
+  }
+
+  claim if fails error {
+    is_first_fault(error, item => (old self).in_stock(item) + total_of(changes, item))
   }
 
   claim if fails { identical(self, old self) }
@@ -206,6 +211,10 @@ pub fn IngredientMap.apply(edit self, changes: [(Item, Int)]) -> Report<Item>
 pub fn IngredientMap.adjust(edit self, item: read Item, amount: Int) -> Report<Item>
     fails CountError<Item> {
   claim fails == not 0 <= (old self).in_stock(item) + amount <= Int.max_value()
+  claim if fails error {
+    error == if amount < 0 { :negative(item) } else { :too_large(item) }
+  }
+
   claim if succeeds {
     result.is_net_difference(old self, self) and @has_same_entries(old self) and every other: Item {
       @in_stock(other) == (old self).in_stock(other) + if other == item { amount } else { 0 }
@@ -223,6 +232,10 @@ pub fn IngredientMap.add_stock(edit self, items: Bag<Item>) -> Report<Item> fail
     (old self).in_stock(item) + items.count(item) > Int.max_value()
   }
 
+  claim if fails error {
+    is_first_fault(error, item => (old self).in_stock(item) + items.count(item))
+  }
+
   claim if succeeds {
     result.is_net_difference(old self, self) and @has_same_entries(old self) and every item: Item {
       @in_stock(item) == (old self).in_stock(item) + items.count(item)
@@ -238,6 +251,10 @@ pub fn IngredientMap.add_stock(edit self, items: Bag<Item>) -> Report<Item> fail
 pub fn IngredientMap.take_stock(edit self, items: Bag<Item>) -> Report<Item>
     fails CountError<Item> {
   claim fails == not (old self).covers(items)
+  claim if fails error {
+    is_first_fault(error, item => (old self).in_stock(item) - items.count(item))
+  }
+
   claim if succeeds {
     result.is_net_difference(old self, self) and @has_same_entries(old self) and every item: Item {
       @in_stock(item) == (old self).in_stock(item) - items.count(item)
@@ -256,6 +273,10 @@ fn IngredientMap.levels_after(self, changes: [(Item, Int)]) -> List<(Item, Int)>
     not 0 <= @in_stock(item) + total_of(changes, item) <= Int.max_value()
   }
 
+  claim if fails error {
+    is_first_fault(error, item => @in_stock(item) + total_of(changes, item))
+  }
+
   claim if succeeds {
     (every level in result {
       0 <= level.1 == @in_stock(level.0) + total_of(changes, level.0)
@@ -265,11 +286,27 @@ fn IngredientMap.levels_after(self, changes: [(Item, Int)]) -> List<(Item, Int)>
       }
   }
 
-  bag.totals(changes).map(((item, total)) => {
+  sums = bag.totals(changes)
+  var levels = List<(Item, Int)>()
+  levels.reserve(sums.size)
+  for at, sum in sums {
+    invariant levels.size == at and every i in 0..at {
+      levels[i].0 == sums[i].0 and 0 <= levels[i].1 == @in_stock(sums[i].0) + sums[i].1
+    }
+
+    (item, total) = sum
+    prove every other: Item {
+      if other < item {
+        0 <= @in_stock(other) + total_of(changes, other) <= Int.max_value()
+      }
+    }
+
     level = total + @in_stock(item)
-    if level < 0 { fail CountError<Item>.negative(item) }
-    (item, Int.of(level) else fail CountError<Item>.too_large(item))
-  })
+    if level < 0 { fail :negative(item) }
+    levels.push((item, Int.of(level) else fail :too_large(item)))
+  }
+
+  levels
 }
 
 // Sets the stock of one item, and updates the entries whose threshold that crosses.
@@ -463,6 +500,21 @@ pub spec fn IngredientMap.covers(self, needs: Bag<Item>) -> Bool {
 pub spec fn IngredientMap.is_shortfall(self, lacks: Bag<Item>, needs: Bag<Item>) -> Bool {
   every item: Item {
     lacks.count(item) == max(needs.count(item) - @in_stock(item), 0)
+  }
+}
+
+// Whether the error names the first item whose level is out of range, and says which way.
+spec fn is_first_fault<Item: Key + Ordered + Copy + Owned>(
+  error: CountError<Item>,
+  level_of: fn(Item) -> Int,
+) -> Bool {
+  (named, is_out_of_range) = match error {
+    :negative(item) => (item, level_of(item) < 0)
+    :too_large(item) => (item, level_of(item) > Int.max_value())
+  }
+
+  is_out_of_range and every item: Item {
+    if item < named { 0 <= level_of(item) <= Int.max_value() }
   }
 }
 

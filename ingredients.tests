@@ -113,6 +113,16 @@ test "a batch that's refused changes nothing" {
   expect recipes.stock() == omelet() and recipes.possible() == [omelet()]
 }
 
+test "a refused batch names its first bad item in the items' order, whatever is wrong with it" {
+  most = Int.max_value()
+  var recipes = kitchen()
+  _ = recipes.apply([("butter", 1), ("egg", 1), ("flour", 1)])
+  expect recipes.apply([("flour", -2), ("egg", most), ("butter", 1)]) fails :too_large("egg")
+  expect recipes.apply([("flour", most), ("egg", -2), ("butter", 1)]) fails :negative("egg")
+  expect recipes.apply([("flour", most), ("egg", most)]) fails :too_large("egg")
+  expect recipes.take_stock(pancakes()) fails :negative("egg")
+}
+
 test "a near miss says what it lacks, and adding that makes it possible" {
   var recipes = kitchen()
   expect recipes.near_misses().is_empty()
