@@ -84,7 +84,12 @@ internal fn Bag.of_distinct(take portions: List<Portion<Item>>) -> Bag<Item> {
 // Returns each item with its count, in ascending order of item.
 pub fn Bag.portions(self) -> [Portion<Item>] { @sorted.value }
 
-pub fn Bag.is_empty(self) -> Bool { @portions().is_empty() }
+pub fn Bag.is_empty(self) -> Bool {
+  claim result == every item: Item { @count(item) == 0 }
+
+  prove every portion in @portions() { @count(portion.item) > 0 }
+  @portions().is_empty()
+}
 
 // Returns how many of an item the bag has, which is 0 if it has none.
 pub fn Bag.count(self, item: read Item) -> Int {

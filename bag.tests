@@ -29,6 +29,13 @@ test "bags and errors print for people" {
   expect "{CountError<Text>.too_large("egg")}" == "the count of egg would be too large"
 }
 
+test "a bag prints every portion, however many it has" {
+  size = each(1, 2, 3, 4, 5, 100)
+  bag = Bag.of(List.filled_by(size, n => (size - n, 1000 + size - n)))
+  expect not bag.is_empty()
+  expect "{bag}" == List.filled_by(size, n => "{1001 + n} {1 + n}").join(", ")
+}
+
 type Tile = Int where 0 <= it < 5
 
 test "a bag is the same however its items are listed" (tiles: List<Tile>, seed: u8) {

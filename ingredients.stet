@@ -61,7 +61,11 @@ pub fn IngredientMap.new(near_limit: Size = 1) -> IngredientMap<Item, V> {
 
 pub fn IngredientMap.size(self) -> Size { @entries.size }
 
-pub fn IngredientMap.has(self, needs: Bag<Item>) -> Bool { @entries.has(needs) }
+pub fn IngredientMap.has(self, needs: Bag<Item>) -> Bool {
+  claim result == (@get(needs) is not none)
+
+  @entries.has(needs)
+}
 
 // Returns the value that's stored under a key, to read or edit in place.
 pub fn IngredientMap.get(self, needs: Bag<Item>) -> edit V? { @entries.get(needs) }
@@ -74,7 +78,12 @@ pub fn IngredientMap.at(self, needs: Bag<Item>) -> edit V {
 }
 
 // Returns every entry's key, in no particular order.
-pub fn IngredientMap.keys(self) -> List<Bag<Item>> { @entries.keys() }
+pub fn IngredientMap.keys(self) -> List<Bag<Item>> {
+  claim every needs: Bag<Item> { result.has(needs) == @has(needs) }
+  claim are_distinct(result) and result.size == @size()
+
+  @entries.keys()
+}
 
 // Stores a value under what it needs. Returns the value that it replaces, if the key had one.
 pub fn IngredientMap.put(edit self, needs: Bag<Item>, take value: V) -> ignorable V? {

@@ -74,6 +74,16 @@ pub fn make_listed(edit map: IngredientMap<Text, Int>, needs: Bag<Text>) {
   _ = map.take_stock(needs)
 }
 
+// `at` reads and edits the value that `get` returns, and nothing else.
+pub fn edit_in_place(edit map: IngredientMap<Text, Int>, needs: Bag<Text>, value: Int) -> Int {
+  require map.has(needs)
+  claim (old map).get(needs) == result and map.get(needs) == value
+  claim every other: Bag<Text> { other == needs or map.get(other) == (old map).get(other) }
+  claim every item: Text { map.in_stock(item) == (old map).in_stock(item) }
+
+  replace(edit map.at(needs), value)
+}
+
 // Finding the crossed thresholds takes a few steps for each, however many others there are. The
 // fixed part is enough for the binary searches of the largest index. This is only claimed of Int
 // items, since a longer Text takes longer to look up.
