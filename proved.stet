@@ -74,6 +74,18 @@ pub fn make_listed(edit map: IngredientMap<Text, Int>, needs: Bag<Text>) {
   _ = map.take_stock(needs)
 }
 
+// Each time that something is made, it can be made one time fewer. So it can be made as many times
+// as the map says, and the next try is refused.
+pub fn make_once(edit map: IngredientMap<Text, Int>, needs: Bag<Text>) {
+  claim match (old map).times(needs) {
+    :unlimited => succeeds and map.times(needs) is :unlimited
+    :up_to(0) => fails
+    :up_to(times) => succeeds and map.times(needs) is :up_to(left) and left == times - 1
+  }
+
+  _ = map.take_stock(needs)
+}
+
 // `at` reads and edits the value that `get` returns, and nothing else.
 pub fn edit_in_place(edit map: IngredientMap<Text, Int>, needs: Bag<Text>, value: Int) -> Int {
   require map.has(needs)
