@@ -1,4 +1,5 @@
-// Rules about several calls. This file is only here for its proofs, and can't be imported.
+// Rules about several calls, and the item types that every claim is proved for. This file is only
+// here for its proofs, and can't be imported.
 
 // This covers the modules that are imported below. It can't go in ingredients.stet, since an
 // importer's release would then have to prove those guards again, and it rejects some of them.
@@ -10,10 +11,10 @@ import ./ingredients { IngredientMap }
 import ./thresholds { Id, Thresholds }
 
 // Two bags are the same key exactly when they have the same count of every item.
-pub proof fn only_counts_matter(a: Bag<Text>, b: Bag<Text>) {
-  claim (a == b) == every item: Text { a.count(item) == b.count(item) }
+pub proof fn only_counts_matter<Item: Key + Ordered + Copy + Owned>(a: Bag<Item>, b: Bag<Item>) {
+  claim (a == b) == every item: Item { a.count(item) == b.count(item) }
 
-  if every item: Text { a.count(item) == b.count(item) } {
+  if every item: Item { a.count(item) == b.count(item) } {
     prove every portion in a.portions() {
       b.count(portion.item) == portion.count and b.portions().has(portion)
     }
@@ -27,7 +28,10 @@ pub proof fn only_counts_matter(a: Bag<Text>, b: Bag<Text>) {
 }
 
 // The same pairs make the same key, in whatever order they're listed.
-pub proof fn order_is_ignored(a: [(Text, Int)], b: [(Text, Int)]) {
+pub proof fn order_is_ignored<Item: Key + Ordered + Copy + Owned>(
+  a: [(Item, Int)],
+  b: [(Item, Int)],
+) {
   require is_permutation(a, b)
 
   claim if Bag.of(a) returns first { Bag.of(b) == first }
@@ -37,7 +41,10 @@ pub proof fn order_is_ignored(a: [(Text, Int)], b: [(Text, Int)]) {
 
 // Adding an entry's shortfall is never refused, and makes the entry possible. If it wasn't before,
 // the report says so.
-pub fn add_shortfall(edit map: IngredientMap<Text, Int>, needs: Bag<Text>) -> Bool {
+pub fn add_shortfall<Item: Key + Ordered + Copy + Owned>(
+  edit map: IngredientMap<Item, Int>,
+  needs: Bag<Item>,
+) -> Bool {
   require map.has(needs)
   claim succeeds and result
 
@@ -47,7 +54,10 @@ pub fn add_shortfall(edit map: IngredientMap<Text, Int>, needs: Bag<Text>) -> Bo
 }
 
 // The same goes for what any near miss is said to lack.
-pub fn add_what_is_lacking(edit map: IngredientMap<Text, Int>, pick: Size) -> Bool {
+pub fn add_what_is_lacking<Item: Key + Ordered + Copy + Owned>(
+  edit map: IngredientMap<Item, Int>,
+  pick: Size,
+) -> Bool {
   claim succeeds and result
 
   misses = map.near_misses()
@@ -59,16 +69,23 @@ pub fn add_what_is_lacking(edit map: IngredientMap<Text, Int>, pick: Size) -> Bo
 
 // Nobody is sent to get more than they need: whatever makes an entry possible has at least its
 // shortfall in it.
-pub fn add_anything(edit map: IngredientMap<Text, Int>, needs: Bag<Text>, added: Bag<Text>) {
+pub fn add_anything<Item: Key + Ordered + Copy + Owned>(
+  edit map: IngredientMap<Item, Int>,
+  needs: Bag<Item>,
+  added: Bag<Item>,
+) {
   claim if succeeds and map.is_possible(needs) {
-    every item: Text { added.count(item) >= (old map).shortfall(needs).count(item) }
+    every item: Item { added.count(item) >= (old map).shortfall(needs).count(item) }
   }
 
   _ = map.add_stock(added)
 }
 
 // Nobody starts on something that they can't finish: an entry that's listed can be made.
-pub fn make_listed(edit map: IngredientMap<Text, Int>, needs: Bag<Text>) {
+pub fn make_listed<Item: Key + Ordered + Copy + Owned>(
+  edit map: IngredientMap<Item, Int>,
+  needs: Bag<Item>,
+) {
   claim if (old map).possible().has(needs) { succeeds }
 
   _ = map.take_stock(needs)
@@ -76,7 +93,10 @@ pub fn make_listed(edit map: IngredientMap<Text, Int>, needs: Bag<Text>) {
 
 // Each time that something is made, it can be made one time fewer. So it can be made as many times
 // as the map says, and the next try is refused.
-pub fn make_once(edit map: IngredientMap<Text, Int>, needs: Bag<Text>) {
+pub fn make_once<Item: Key + Ordered + Copy + Owned>(
+  edit map: IngredientMap<Item, Int>,
+  needs: Bag<Item>,
+) {
   claim match (old map).times(needs) {
     :unlimited => succeeds and map.times(needs) is :unlimited
     :up_to(0) => fails
@@ -87,11 +107,15 @@ pub fn make_once(edit map: IngredientMap<Text, Int>, needs: Bag<Text>) {
 }
 
 // `at` reads and edits the value that `get` returns, and nothing else.
-pub fn edit_in_place(edit map: IngredientMap<Text, Int>, needs: Bag<Text>, value: Int) -> Int {
+pub fn edit_in_place<Item: Key + Ordered + Copy + Owned>(
+  edit map: IngredientMap<Item, Int>,
+  needs: Bag<Item>,
+  value: Int,
+) -> Int {
   require map.has(needs)
   claim (old map).get(needs) == result and map.get(needs) == value
-  claim every other: Bag<Text> { other == needs or map.get(other) == (old map).get(other) }
-  claim every item: Text { map.in_stock(item) == (old map).in_stock(item) }
+  claim every other: Bag<Item> { other == needs or map.get(other) == (old map).get(other) }
+  claim every item: Item { map.in_stock(item) == (old map).in_stock(item) }
 
   replace(edit map.at(needs), value)
 }
@@ -103,4 +127,46 @@ pub fn find_crossed(thresholds: Thresholds<Int>, item: Int, low: Int, high: Int)
   claim cost.steps() <= 10 * result.size + 1000
 
   thresholds.between(item, low, high)
+}
+
+// A generic claim is only proved for the types that code calls its function with, and a call inside
+// a claim doesn't count. So the rest of this file makes every public call, and uses every rule
+// above, with each kind of item that README.md offers. Add any new call or rule here.
+
+fn use_bag<Item: Key + Ordered + Copy + Owned>(item: Item) -> Bag<Item> {
+  needs = Bag.of([(item, 2)]) catch _ { return Bag.empty() }
+  _ = (Bag.of_items([item]), needs.portions(), needs.count(item), needs.is_empty())
+  proof only_counts_matter(needs, needs)
+  proof order_is_ignored([(item, 2)], [(item, 2)])
+  needs
+}
+
+fn use_map<Item: Key + Ordered + Copy + Owned>(item: Item) {
+  needs = use_bag(item)
+  var map = IngredientMap<Item, Int>.new()
+  map.put(needs, 0)
+  _ = (map.size(), map.has(needs), map.keys(), map.in_stock(item), map.stock(), map.near_limit())
+  _ = (map.possible(), map.is_possible(needs), map.near_misses(), map.times(needs))
+  _ = edit_in_place(edit map, needs, 1)
+  {
+    _ = add_shortfall(edit map, needs)
+    _ = add_what_is_lacking(edit map, 0)
+    add_anything(edit map, needs, needs)
+    make_listed(edit map, needs)
+    make_once(edit map, needs)
+    _ = (map.apply([]), map.adjust(item, 1))
+  } catch _ {}
+
+  map.remove(needs)
+}
+
+pub data Part { name: Text, size: Int }
+Part is Ordered
+
+pub fn use_every_item_type(number: Int, letter: Char, name: Text, pair: (Text, Int), part: Part) {
+  use_map(number)
+  use_map(letter)
+  use_map(name)
+  use_map(pair)
+  use_map(part)
 }
