@@ -67,26 +67,28 @@ pub fn add_what_is_lacking<Item: Key + Ordered + Copy + Owned>(
   report.now_possible.has(miss.needs) and map.is_possible(miss.needs)
 }
 
-// Nobody is sent to get more than they need: whatever makes an entry possible has at least its
-// shortfall in it.
+// Nobody is sent to get more than they need: an addition leaves an entry possible exactly when
+// it has at least that entry's shortfall in it.
 pub fn add_anything<Item: Key + Ordered + Copy + Owned>(
   edit map: IngredientMap<Item, Int>,
   needs: Bag<Item>,
   added: Bag<Item>,
 ) {
-  claim if succeeds and map.is_possible(needs) {
-    every item: Item { added.count(item) >= (old map).shortfall(needs).count(item) }
+  claim if succeeds and map.has(needs) {
+    map.is_possible(needs)
+      == every item: Item { added.count(item) >= (old map).shortfall(needs).count(item) }
   }
 
   _ = map.add_stock(added)
 }
 
-// Nobody starts on something that they can't finish: an entry that's listed can be made.
+// Nobody starts on something that they can't finish: an entry that's listed can be made. Nor is
+// anything kept from them: an entry that can be made is listed.
 pub fn make_listed<Item: Key + Ordered + Copy + Owned>(
   edit map: IngredientMap<Item, Int>,
   needs: Bag<Item>,
 ) {
-  claim if (old map).possible().has(needs) { succeeds }
+  claim (old map).possible().has(needs) == (succeeds and map.has(needs))
 
   _ = map.take_stock(needs)
 }
