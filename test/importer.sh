@@ -1,0 +1,82 @@
+#!/bin/sh
+# Adds the package to other projects, as README.md says to, and releases and runs them. A change can
+# pass every test and proof here and still get an importer's release rejected.
+set -eu
+
+package=$PWD
+scratch=$(mktemp -d)
+trap 'rm -rf "$scratch"' EXIT
+
+# Makes a project of the program on standard input, and expects its release to print $2.
+expect_release() {
+  mkdir -p "$scratch/$1/src"
+  cd "$scratch/$1"
+  cat >src/main.stet
+  cp "$package/package.stet" .
+  stet add "$package" kitchen/ingredients
+  stet release
+  out/main >printed
+  printf '%s\n' "$2" | diff -u - printed
+}
+
+# The example in README.md, as it's written there.
+sed -n '/^```stet$/,/^```$/p' README.md | grep -v '^```' | expect_release readme 'pancakes
+2 times
+omelet lacks 10 butter'
+
+# A program with items and values of its own types, and a claim of its own.
+expect_release kits '2 kits: hook, shelf
+now possible: hook
+shelf lacks 3 nuts
+possible: hook, shelf
+enough for 9 hooks
+now impossible: shelf
+made 1, leaving 5 bolts
+out of stock: true' <<'END'
+import kitchen/ingredients { Bag, IngredientMap }
+
+data Part { name: Text, size: u8 }
+Part is Ordered
+
+type Kit { name: Text, made: Int = 0 }
+type Workshop = IngredientMap<Part, Kit>
+
+// This relies on the package's claims, so the release proves them again for these types.
+fn buy_parts_for(edit workshop: Workshop, needs: Bag<Part>) {
+  claim succeeds and workshop.is_possible(needs) == workshop.has(needs)
+
+  _ = workshop.add_stock(workshop.shortfall(needs))
+}
+
+fn names(workshop: Workshop, keys: [Bag<Part>]) -> Text {
+  keys.sorted().map(needs => workshop.at(needs).name).join(", ")
+}
+
+fn main() {
+  (bolt, nut) = (Part { name: "bolt", size: 8 }, Part { name: "nut", size: 8 })
+  (shelf, hook) = (Bag.of([(nut, 4), (bolt, 4)]), Bag.of_items([bolt]))
+  var workshop = Workshop.new()
+  workshop.put(shelf, Kit { name: "shelf" })
+  workshop.put(hook, Kit { name: "hook" })
+  workshop.put(Bag.empty(), Kit { name: "rest" })
+  workshop.remove(Bag.empty())
+  Console.print("{workshop.size()} kits: {names(workshop, workshop.keys())}")
+
+  report = workshop.apply([(bolt, 9), (nut, 1)])
+  Console.print("now possible: {names(workshop, report.now_possible)}")
+  for miss in workshop.near_misses() {
+    Console.print("{workshop.at(miss.needs).name} lacks {miss.lacks.count(nut)} nuts")
+  }
+
+  buy_parts_for(edit workshop, shelf)
+  Console.print("possible: {names(workshop, workshop.possible())}")
+  if workshop.times(hook) is :up_to(times) { Console.print("enough for {times} hooks") }
+
+  taken = workshop.take_stock(shelf)
+  Console.print("now impossible: {names(workshop, taken.now_impossible)}")
+  if edit workshop.get(shelf) is some(kit) { kit.made += 1 }
+  Console.print("made {workshop.at(shelf).made}, leaving {workshop.in_stock(bolt)} bolts")
+  _ = workshop.adjust(bolt, -5)
+  Console.print("out of stock: {workshop.stock().is_empty()}")
+}
+END
