@@ -138,8 +138,10 @@ pub fn find_crossed(thresholds: Thresholds<Int>, item: Int, low: Int, high: Int)
 fn use_bag<Item: Key + Ordered + Copy + Owned>(item: Item) -> Bag<Item> {
   needs = Bag.of([(item, 2)]) catch _ { return Bag.empty() }
   _ = (Bag.of_items([item]), needs.portions(), needs.count(item), needs.is_empty())
+
+  // No proof here needs these two, but without them they'd only be proved for Int.
   proof only_counts_matter(needs, needs)
-  proof order_is_ignored([(item, 2)], [(item, 2)])
+  proof order_is_ignored([(item, 2)], [(item, 2)])  // So keep this one too, when pruning.
   needs
 }
 
