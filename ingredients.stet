@@ -3,7 +3,6 @@
 
 pub module
 
-import cost
 import ./bag { total_of }
 import ./standings { Standings }
 import ./thresholds { Id, Thresholds }
@@ -426,7 +425,6 @@ fn IngredientMap.set_level(edit self, item: read Item, level: Int, edit report: 
 pub fn IngredientMap.possible(self) -> List<Bag<Item>> {
   claim every needs: Bag<Item> { result.has(needs) == (@has(needs) and @covers(needs)) }
   claim are_distinct(result)
-  claim cost.steps() <= 4 * result.size + 4
 
   @keys_of(@standings.possible)
 }
@@ -493,7 +491,6 @@ fn IngredientMap.keys_of(self, ids: Set<Id>) -> List<Bag<Item>> {
   }
 
   claim are_distinct(result)
-  claim cost.steps() <= 4 * result.size + 2
 
   ids.map(id => @entries.key_at(id))
 }

@@ -5,10 +5,8 @@
 // importer's release would then have to prove those guards again, and it rejects some of them.
 must only panic explicitly
 
-import cost
 import ./bag { Bag, total_of }
 import ./ingredients { IngredientMap }
-import ./thresholds { Id, Thresholds }
 
 // Two bags are the same key exactly when they have the same count of every item.
 pub proof fn only_counts_matter<Item: Key + Ordered + Copy + Owned>(a: Bag<Item>, b: Bag<Item>) {
@@ -120,15 +118,6 @@ pub fn edit_in_place<Item: Key + Ordered + Copy + Owned>(
   claim every item: Item { map.in_stock(item) == (old map).in_stock(item) }
 
   replace(edit map.at(needs), value)
-}
-
-// Finding the crossed thresholds takes a few steps for each, however many others there are. The
-// fixed part is enough for the binary searches of the largest index. This is only claimed of Int
-// items, since a longer Text takes longer to look up.
-pub fn find_crossed(thresholds: Thresholds<Int>, item: Int, low: Int, high: Int) -> List<Id> {
-  claim cost.steps() <= 10 * result.size + 1000
-
-  thresholds.between(item, low, high)
 }
 
 // A generic claim is only proved for the types that code calls its function with, and a call inside

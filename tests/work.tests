@@ -167,6 +167,17 @@ test "listing does no work for what isn't listed, even if it once was" {
   twins.expect_same_work((edit map) => { expect map.stock().portions().size == 2 })
 }
 
+test "listing the possible entries does no work for the near misses or the stock" {
+  var twins = Twins { small: small_map(0), crowded: small_map(0) }
+  for n in 0..crowd_size {
+    twins.crowded.put(Bag.of([(2 + n, 2)]), n)
+    _ = twins.crowded.adjust(2 + n, 1)
+  }
+
+  twins.expect_same_work((edit map) => _ = map.apply([(bolt, 1), (nut, span)]))
+  twins.expect_same_work((edit map) => { expect map.possible().size == span })
+}
+
 test "listing the near misses does no work for the possible entries or the stock" {
   var twins = Twins { small: small_map(0), crowded: small_map(0) }
   for n in 0..crowd_size {
@@ -178,24 +189,26 @@ test "listing the near misses does no work for the possible entries or the stock
   twins.expect_same_work((edit map) => { expect map.near_misses().size == span })
 }
 
-// Returns the steps for each thing that's listed, of `count` near misses, keys and stocked items.
-fn steps_for_each_listed(count: Int) -> [Int; 3] {
+// Returns the steps that each list takes for each thing in it, when they all have at least `count`.
+fn steps_for_each_listed(count: Int) -> [Int; 4] {
   var map = Workshop.new()
   for n in 0..count {
+    map.put(Bag.of([(n, 1)]), n)
     map.put(Bag.of([(n, 2)]), n)
     _ = map.adjust(n, 1)
   }
 
   [
+    steps_of(() => { expect map.possible().size == count }) / count,
     steps_of(() => { expect map.near_misses().size == count }) / count,
-    steps_of(() => { expect map.keys().size == count }) / count,
+    steps_of(() => { expect map.keys().size == 2 * count }) / (2 * count),
     steps_of(() => { expect map.stock().portions().size == count }) / count,
   ]
 }
 
 test "the work for each thing that's listed doesn't grow with the length of the list" {
   (short, long) = (steps_for_each_listed(128), steps_for_each_listed(8192))
-  for i in 0..3 { expect long[i] <= short[i] * 3 / 2 }
+  for i in 0..4 { expect long[i] <= short[i] * 3 / 2 }
 }
 
 test "a call about one key does no work for the rest of the map" {
