@@ -12,10 +12,11 @@
 5. The stock never goes below zero, and a batch that's refused changes nothing.
 6. An entry can be made as many times as the map says, and not once more.
 7. A stock change touches only the entries whose threshold it crosses.
+8. Listing takes time only for what's listed.
+9. If several items of a batch would go out of range, the error names the first in the items' own order.
 
 ## Other rules
 - `put` and `remove` return no report. A new entry is judged at once against the stock that's there.
 - The stock may hold items that no entry needs, and keeps them when entries are removed.
 - An entry with an empty key is always possible.
 - A bag that isn't a key of the map is never `is_possible`, even if the stock covers it.
-- If several items of a batch would go out of range, the error names the first in the items' own order.

@@ -23,7 +23,7 @@ fn main() {
 demo/ has two longer programs, one for recipes and one for letter tiles.
 
 ## Bags
-An item can be anything that can be ordered and hashed: a number, a Char, a Text, a tuple, or a record that `is Ordered`. A variant can't be ordered, so use its `name`. Counts are whole numbers, so measure in a small unit such as grams.
+An item can be anything that can be ordered and hashed: an integer, a Char, a Text, a tuple, or a record that `is Ordered`. It can't be or hold a float. A variant can't be ordered, so use its `name`. Counts are whole numbers, so measure in a small unit such as grams.
 
 | Call | What it does |
 |-|-|
@@ -31,7 +31,7 @@ An item can be anything that can be ordered and hashed: a number, a Char, a Text
 | `Bag.of_items(items)`, `Bag.empty()` | Makes a bag by counting items, or one with nothing in it. |
 | `count(item)`, `portions()`, `is_empty()` | Reads a bag. The portions are in order of item. |
 
-Bags can be compared, sorted and printed, and are cheap to copy.
+Bags can be compared, sorted and printed, and are cheap to copy. They sort by their first item, then its count, then their second item, and so on.
 
 ## The map
 | Call | What it does |
@@ -51,18 +51,30 @@ Bags can be compared, sorted and printed, and are cheap to copy.
 A stock change fails with a `CountError`, and changes nothing, if an item would end up `:negative(item)` or `:too_large(item)` for an Int. Only a batch's total for each item counts, so it may dip below zero on the way. Lists of entries come in no particular order.
 
 ## Speed
-For each item, the map orders the entries by the amount that they need, so a stock change takes a search and then a step for each threshold that it crosses. Listing takes time only for what's listed. bench/main.stet fills a map with a million entries of six items each. On our machine that program took about 390 MB, 5 µs for a `put`, 9 µs for a `remove`, and 6 µs for a stock change that crosses some 60 thresholds.
+For each item, the map orders the entries by the amount that they need, so a stock change takes a search and then a step for each threshold that it crosses. Listing takes time only for what's listed. As with any hash table, a call now and then also pays for one to grow. bench/main.stet fills a map with a million entries of six items each. On our machine that program took about 390 MB, 5 µs for a `put`, 9 µs for a `remove`, and 6 µs for a stock change that crosses some 60 thresholds.
 
 ## What's proved
-- An entry is listed as possible, once, exactly when the stock covers every quantity in its key. It's listed as a near miss exactly when it's short of one to `near_limit` items.
+- An entry is listed as possible, once, exactly when the stock covers every quantity in its key, which is exactly when `take_stock` accepts that key. It's listed as a near miss, once, exactly when it's short of one to `near_limit` items.
 - Adding a reported shortfall to the stock is never refused, and makes that entry possible. Nothing less would.
 - A stock change reports each entry that ends up on the other side, once, and no others.
-- A stock change moves each item by its total. It's refused exactly when one would go out of range, and then changes nothing.
-- A bag holds the counts that it was given, and two bags are the same key exactly when their counts are the same, whatever their order.
-- The stock is enough for the number of times that's reported, and not for one more.
-- `put` and `remove` leave the other entries and the stock alone.
+- A stock change moves each item by its total. It's refused exactly when one would go out of range, and then changes nothing. The error names the first such item in the items' own order, and says which way it would go.
+- A bag holds the counts that it was given, and is empty exactly when they're all zero. Two bags are the same key exactly when their counts are the same, whatever their order. If `Bag.of` fails, it names an item that's at fault.
+- The stock is enough for the number of times that's reported, and not for one more. Each `take_stock` of that bag lowers the number by one, and is refused at zero.
+- `put`, `remove` and an edit through `at` leave the other entries and the stock alone. `keys()` lists each entry once, and `size()` counts them.
 - The search for crossed thresholds returns those and no others.
 
-The code is generic, and each proof is checked for the types that this package's own programs use it with: Int, Text or Char items. The proofs are about calls that return.
+### Where the proofs stop
+- **They're for particular types.** Each is checked for items that are an Int, a Char, a Text, a `(Text, Int)` tuple, and a record of a Text and an Int, with Int values. To have a rule proved for your own types, put a claim on a function of yours that calls the package, as the program in test/importer.sh does.
+- **The list of claims shows fewer types than are proved.** `stet prove` checks each program here for the types that it uses, and proved.stet uses all five, but `--list-claims` names just one program's. To see the five, name a function, as in `stet prove ingredients.stet apply`.
+- They're about calls that return, and they assume the claims of Stet's own libraries.
+- None of them is about speed.
 
-Only tested: that a stock change spends no time on other entries, which item a `CountError` names, `keys()` and `size()`, printing, and edits made through `get` or `at`. The tests also compare the whole map with a plain model, on generated steps, and with a full scan of thousands of entries. That `at` is given a key of the map is checked at run time, as are some of the map's own indexes.
+### Only tested
+- That a stock change does no work for entries whose threshold it doesn't cross, or for the rest of the stock, and that `possible()`, `near_misses()`, `keys()` and `stock()` work only on what they list. tests/work.tests counts the steps of each, for Int items, and compares small maps with large ones.
+- Printing, the order that bags sort in, and edits made through `get`.
+- That another project can add the package and release it. test/importer.sh does so with the example above, and with record items.
+
+The tests also compare the whole map with a plain model, on generated steps, and with a full scan of thousands of entries. The times and the memory under Speed were measured by hand.
+
+### Checked at run time
+That `at` is given a key of the map, and some of the map's own indexes and counts.
