@@ -219,3 +219,19 @@ test "a call about one key does no work for the rest of the map" {
   twins.expect_same_work((edit map) => { expect map.times(needs) == :up_to(0) })
   twins.expect_same_work((edit map) => { expect map.shortfall(needs).count(bolt) == 1 })
 }
+
+// Returns the steps that it takes to remove `count` entries of one item each, newest first, when a
+// key of `count` items was put after them.
+fn steps_to_remove_before_a_long_key(count: Int) -> Int {
+  var map = Workshop.new()
+  for n in 0..count { map.put(Bag.of([(n, 1)]), n) }
+  map.put(Bag.of(List.filled_by(count, n => (count + n, 1))), count)
+  steps_of(() => {
+    for n in reverse 0..count { expect map.remove(Bag.of([(n, 1)])) == n }
+  })
+}
+
+test "removing entries that were put before a long key takes time in step with their number" {
+  expect steps_to_remove_before_a_long_key(1000)
+    <= 10 * steps_to_remove_before_a_long_key(100) * 3 / 2
+}
