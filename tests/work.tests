@@ -235,3 +235,69 @@ test "removing entries that were put before a long key takes time in step with t
   expect steps_to_remove_before_a_long_key(1000)
     <= 10 * steps_to_remove_before_a_long_key(100) * 3 / 2
 }
+
+// There are few keys, so that calls often meet at the same one.
+type Pick = Int where 0 <= it < 4
+
+// A call about a short key, or else a change to the other entries.
+type Call =
+  | put(Pick)
+  | remove(Pick)
+  | look_up(Pick)
+  | make(Pick)
+  | put_other(Pick)
+  | remove_other(Pick)
+
+// How many items make a key long. A look at each costs more than `search_steps`.
+const long_key_size = 1200
+
+// Returns one of the other keys, made longer by `padding` items that are never in stock.
+fn other_key(pick: Pick, padding: Int) -> Bag<Int> {
+  Bag.of([(bolt, 1 + pick), (2, 1)] + List.filled_by(padding, n => (3 + n, 1)))
+}
+
+fn short_key(pick: Pick) -> Bag<Int> { Bag.of([(bolt, 1 + pick), (nut, 1)]) }
+
+fn look_up(map: Workshop, needs: Bag<Int>) {
+  _ = (map.has(needs), map.get(needs), map.is_possible(needs))
+  _ = (map.times(needs), map.shortfall(needs))
+}
+
+fn buy_and_make(edit map: Workshop, needs: Bag<Int>) {
+  _ = map.add_stock(needs)
+  _ = (map.possible(), map.keys())
+  _ = map.take_stock(needs)
+}
+
+// The twins get the same entries in the same order, but the other keys are long in only one.
+test "no call does work for the items of a key that it wasn't given" (calls: List<Call>) {
+  short_others = List.filled_by(4, pick => other_key(pick, 0))
+  long_others = List.filled_by(4, pick => other_key(pick, long_key_size))
+  var twins = Twins { small: Workshop.new(), crowded: Workshop.new() }
+  for call in calls {
+    match call {
+      :put(pick) => twins.expect_same_work((edit map) => _ = map.put(short_key(pick), 0))
+      :remove(pick) => twins.expect_same_work((edit map) => _ = map.remove(short_key(pick)))
+      :look_up(pick) => twins.expect_same_work((edit map) => look_up(map, short_key(pick)))
+      :make(pick) => twins.expect_same_work((edit map) => buy_and_make(edit map, short_key(pick)))
+      :put_other(pick) => {
+        twins.small.put(short_others[pick], 0)
+        twins.crowded.put(long_others[pick], 0)
+      }
+      :remove_other(pick) => {
+        twins.small.remove(short_others[pick])
+        twins.crowded.remove(long_others[pick])
+      }
+    }
+  }
+}
+
+test "putting and removing an entry does no work for the rest of the map" {
+  floor = each(floors)
+  var twins = Twins.new(floor)
+  needs = Bag.of([(bolt, floor + 1), (nut, floor + 1)])
+  twins.expect_same_work((edit map) => { expect map.put(needs, 1) == 0 })
+  twins.expect_same_work((edit map) => { expect map.remove(needs) == 1 })
+  twins.expect_same_work((edit map) => { expect map.remove(needs) is none })
+  twins.expect_same_work((edit map) => { expect map.put(needs, 2) is none })
+}
