@@ -12,7 +12,7 @@
 5. The stock never goes below zero, and a batch that's refused changes nothing.
 6. An entry can be made as many times as the map says, and not once more.
 7. A stock change touches only the entries whose threshold it crosses.
-8. Listing takes time only for what's listed.
+8. Listing takes time only for what's listed, and `put` and `remove` only for their own key.
 9. If several items of a batch would go out of range, the error names the first in the items' own order.
 
 ## Other rules

@@ -51,7 +51,7 @@ Bags can be compared, sorted and printed, and are cheap to copy. They sort by th
 A stock change fails with a `CountError`, and changes nothing, if an item would end up `:negative(item)` or `:too_large(item)` for an Int. Only a batch's total for each item counts, so it may dip below zero on the way. Lists of entries come in no particular order.
 
 ## Speed
-For each item, the map orders the entries by the amount that they need, so a stock change takes a search and then a step for each threshold that it crosses. Listing takes time only for what's listed. As with any hash table, a call now and then also pays for one to grow. bench/main.stet fills a map with a million entries of six items each. On our machine that program took about 390 MB, 5 µs for a `put`, 9 µs for a `remove`, and 6 µs for a stock change that crosses some 60 thresholds.
+For each item, the map orders the entries by the amount that they need, so a stock change takes a search and then a step for each threshold that it crosses. Listing takes time only for what's listed, and `put` and `remove` only for the key that they're given. As with any hash table, a call now and then also pays for one to grow. bench/main.stet fills a map with a million entries of six items each. On our machine that program took about 400 MB, 4 µs for a `put` or a `remove`, and 5 µs for a stock change that crosses some 60 thresholds.
 
 ## What's proved
 - An entry is listed as possible, once, exactly when the stock covers every quantity in its key, which is exactly when `take_stock` accepts that key. It's listed as a near miss, once, exactly when it's short of one to `near_limit` items.
@@ -70,7 +70,7 @@ For each item, the map orders the entries by the amount that they need, so a sto
 - None of them is about speed.
 
 ### Only tested
-- That a stock change does no work for entries whose threshold it doesn't cross, or for the rest of the stock, and that `possible()`, `near_misses()`, `keys()` and `stock()` work only on what they list. tests/work.tests counts the steps of each, for Int items, and compares small maps with large ones.
+- That a stock change does no work for entries whose threshold it doesn't cross, or for the rest of the stock, that `put` and `remove` do none for other entries, and that `possible()`, `near_misses()`, `keys()` and `stock()` work only on what they list. tests/work.tests counts the steps of each, for Int items, and compares small maps with large ones.
 - Printing, the order that bags sort in, and edits made through `get`.
 - That another project can add the package and release it. test/importer.sh does so with the example above, and with record items.
 

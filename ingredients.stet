@@ -4,8 +4,9 @@
 pub module
 
 import ./bag { total_of }
-import ./standings { Standings }
-import ./thresholds { Id, Thresholds }
+import ./ids { Id, Ids }
+import ./standings { Standings, vacant }
+import ./thresholds { Thresholds }
 
 pub type Bag<Item: Key + Ordered + Copy + Owned> = bag.Bag<Item>
 pub type Portion<Item> = bag.Portion<Item>
@@ -14,20 +15,27 @@ pub type CountError<Item> = bag.CountError<Item>
 
 // Values of type V, each stored under the bag of items that it needs, and a stock of those items.
 pub type IngredientMap<Item: Key + Ordered + Copy + Owned, V: Owned> {
-  entries: Map<Bag<Item>, V>,  // An entry's position here is its id in the two indexes.
+  entries: Map<Bag<Item>, V>,
+  ids: Ids,  // The two indexes know an entry by its id.
   on_hand: Map<Item, Count>,
   thresholds: Thresholds<Item>,
   standings: Standings,
 }
+  claim @ids.size == @entries.size
   // Every entry's count of the items that it's short of is up to date.
-  claim @standings.items_short.size == @entries.size
-  claim every id in 0..@entries.size {
-    @standings.items_short[id] == count_short(@entries.key_at(id), @on_hand)
+  claim @standings.items_short.size == @ids.positions.size
+  claim every id in 0..@ids.positions.size {
+    @standings.items_short[id]
+      == if @ids.has(id) {
+        count_short(@entries.key_at(@ids.positions[id]), @on_hand)
+      } else {
+        vacant
+      }
   }
   // There's a threshold for each quantity in each key, and no others.
   claim every item: Item, amount: Int, id: Id {
     @thresholds.has(item, amount, id)
-      == (0 <= id < @entries.size and amount > 0 and @entries.key_at(id).count(item) == amount)
+      == (@ids.has(id) and amount > 0 and @entries.key_at(@ids.positions[id]).count(item) == amount)
   }
 
 // The keys of the entries that a stock change moved to the other side, in no particular order.
@@ -50,6 +58,7 @@ pub fn IngredientMap.new(near_limit: Size = 1) -> IngredientMap<Item, V> {
 
   IngredientMap {
     entries: Map(),
+    ids: Ids.new(),
     on_hand: Map(),
     thresholds: Thresholds.new(),
     standings: Standings.new(near_limit),
@@ -89,12 +98,12 @@ pub fn IngredientMap.put(edit self, needs: Bag<Item>, take value: V) -> ignorabl
   claim identical(result, (old self).get(needs)) and identical(@get(needs), some(old value))
   claim @keeps_all_but(needs, old self)
 
-  id = @entries.size
   short = needs.portions().count(portion => @in_stock(portion.item) < portion.count)
   replaced = @entries.put(needs, value)
   if replaced is none {
+    id = @ids.push()
     @thresholds.add(id, needs)
-    @standings.push(short)
+    @standings.add(id, short)
   }
 
   replaced
@@ -105,18 +114,10 @@ pub fn IngredientMap.remove(edit self, needs: Bag<Item>) -> ignorable V? {
   claim identical(result, (old self).get(needs)) and not @has(needs)
   claim @keeps_all_but(needs, old self)
 
-  id = try @entries.position(needs)
+  // The last entry moves into the gap. It keeps its id, so the indexes aren't affected by that.
+  id = @ids.swap_remove(try @entries.position(needs))
   @thresholds.remove(id, needs)
-
-  // The last entry moves into the gap, which changes its id.
-  last = @entries.size - 1
-  if id != last {
-    moved = @entries.key_at(last)
-    @thresholds.remove(last, moved)
-    @thresholds.add(id, moved)
-  }
-
-  @standings.swap_remove(id)
+  @standings.remove(id)
   @entries.swap_remove(needs)
 }
 
@@ -347,44 +348,50 @@ fn IngredientMap.set_level(edit self, item: read Item, level: Int, edit report: 
   }
 
   prove every id in crossed {
-    id < @entries.size
-      and min(before, level) < @entries.key_at(id).count(item) <= max(before, level)
+    @ids.has(id)
+      and min(before, level) < @entries.key_at(@ids.positions[id]).count(item) <= max(before, level)
   }
 
-  prove every id in 0..@entries.size {
-    if min(before, level) < @entries.key_at(id).count(item) <= max(before, level) {
+  prove every id: Id {
+    if @ids.has(id)
+        and min(before, level)
+          < @entries.key_at(@ids.positions[id]).count(item)
+          <= max(before, level) {
       crossed.has(id)
     }
   } by {
-    prove @entries.key_at(id).count(item) == 0
-      or @thresholds.has(item, @entries.key_at(id).count(item), id)
+    prove not @ids.has(id)
+      or @entries.key_at(@ids.positions[id]).count(item) == 0
+      or @thresholds.has(item, @entries.key_at(@ids.positions[id]).count(item), id)
   }
 
-  prove every id in 0..@entries.size {
-    count_short(@entries.key_at(id), @on_hand)
-      == old @standings.items_short[id]
-        + if not crossed.has(id) { 0 } else if is_rise { -1 } else { 1 }
+  prove every id: Id {
+    if @ids.has(id) {
+      count_short(@entries.key_at(@ids.positions[id]), @on_hand)
+        == old @standings.items_short[id]
+          + if not crossed.has(id) { 0 } else if is_rise { -1 } else { 1 }
+    }
   } by {
-    one_item_changes(@entries.key_at(id), old @on_hand, @on_hand, item)
+    one_item_changes(@entries.key_at(@ids.positions[id]), old @on_hand, @on_hand, item)
   }
 
   for at, id in crossed {
-    invariant @standings.items_short.size == @entries.size
+    invariant @standings.items_short.size == @ids.positions.size
       and @standings.near_limit == old @standings.near_limit
-    invariant every other in 0..@entries.size {
+    invariant every other in 0..@ids.positions.size {
       @standings.items_short[other]
-        == if crossed[at..].has(other) {
+        == if crossed[at..].has(other) or not @ids.has(other) {
           (old @standings.items_short)[other]
         } else {
-          count_short(@entries.key_at(other), @on_hand)
+          count_short(@entries.key_at(@ids.positions[other]), @on_hand)
         }
     }
 
     invariant every needs: Bag<Item> {
       report.now_possible.count_of(needs)
         == (old report).now_possible.count_of(needs) + Int(
-          @entries.position(needs) is some(other)
-            and crossed[..at].has(other)
+          @entries.position(needs) is some(position)
+            and crossed[..at].has(@ids.by_position[position])
             and count_short(needs, @on_hand) == 0
         )
     }
@@ -392,8 +399,8 @@ fn IngredientMap.set_level(edit self, item: read Item, level: Int, edit report: 
     invariant every needs: Bag<Item> {
       report.now_impossible.count_of(needs)
         == (old report).now_impossible.count_of(needs) + Int(
-          @entries.position(needs) is some(other)
-            and crossed[..at].has(other)
+          @entries.position(needs) is some(position)
+            and crossed[..at].has(@ids.by_position[position])
             and count_short(needs, old @on_hand) == 0
         )
     }
@@ -401,8 +408,13 @@ fn IngredientMap.set_level(edit self, item: read Item, level: Int, edit report: 
     was_short = @standings.items_short[id]
     short = if is_rise { was_short - 1 } else { was_short + 1 }
     @standings.set(id, short)
-    if short == 0 { report.now_possible.push(@entries.key_at(id)) }
-    if was_short == 0 { report.now_impossible.push(@entries.key_at(id)) }
+    if short == 0 {
+      report.now_possible.push(@entries.key_at(@ids.positions[id]))
+    }
+
+    if was_short == 0 {
+      report.now_impossible.push(@entries.key_at(@ids.positions[id]))
+    }
   }
 
   // The invariants speak of counts and ids, and the claims of what's covered.
@@ -412,8 +424,9 @@ fn IngredientMap.set_level(edit self, item: read Item, level: Int, edit report: 
   }
 
   prove every needs: Bag<Item> {
-    if @entries.position(needs) is some(id) {
-      crossed.has(id) == (count_short(needs, @on_hand) != count_short(needs, old @on_hand))
+    if @entries.position(needs) is some(position) {
+      crossed.has(@ids.by_position[position])
+        == (count_short(needs, @on_hand) != count_short(needs, old @on_hand))
     }
   }
 }
@@ -433,7 +446,8 @@ pub fn IngredientMap.possible(self) -> List<Bag<Item>> {
 pub fn IngredientMap.is_possible(self, needs: Bag<Item>) -> Bool {
   claim result == (@has(needs) and @covers(needs))
 
-  @entries.position(needs) is some(id) and @standings.items_short[id] == 0
+  @entries.position(needs) is some(position)
+    and @standings.items_short[@ids.by_position[position]] == 0
 }
 
 // Returns how many times over the stock covers `needs`, which doesn't have to be a key of the map.
@@ -484,15 +498,16 @@ pub fn IngredientMap.near_misses(self) -> List<NearMiss<Item>> {
 }
 
 // Returns the key of each entry on one of the live lists.
-fn IngredientMap.keys_of(self, ids: Set<Id>) -> List<Bag<Item>> {
-  proved require every id in ids { 0 <= id < @entries.size }
+fn IngredientMap.keys_of(self, listed: Set<Id>) -> List<Bag<Item>> {
+  proved require every id in listed { @ids.has(id) }
   claim every needs: Bag<Item> {
-    result.has(needs) == (@entries.position(needs) is some(id) and ids.has(id))
+    result.has(needs)
+      == (@entries.position(needs) is some(position) and listed.has(@ids.by_position[position]))
   }
 
   claim are_distinct(result)
 
-  ids.map(id => @entries.key_at(id))
+  listed.map(id => @entries.key_at(@ids.positions[id]))
 }
 
 // The claims above are written in these terms, which are never compiled.

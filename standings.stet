@@ -1,10 +1,13 @@
 // How many items each entry is short of, and the two live lists that follow from that.
 
-import ./thresholds { Id }
+import ./ids { Id }
+
+// Stands in for the count at an id that no entry has, and keeps that id off both lists.
+pub const vacant = -1
 
 pub type Standings {
   pub readonly near_limit: Size,
-  pub readonly items_short: List<Size> = [],  // By id.
+  pub readonly items_short: List<Int> = [],  // By id.
   pub readonly possible: Set<Id> = Set(),
   pub readonly near: Set<Id> = Set(),
 }
@@ -17,14 +20,15 @@ pub type Standings {
 
 pub fn Standings.new(near_limit: Size) -> Standings { Standings { near_limit } }
 
-// Adds an entry, with the next id.
-pub fn Standings.push(edit self, short: Size) {
-  if short == 0 { @possible.add(@items_short.size) }
-  if is_near(short, @near_limit) { @near.add(@items_short.size) }
-  @items_short.push(short)
+// Adds an entry, whose id is a vacant one or else the next.
+pub fn Standings.add(edit self, id: Id, short: Int) {
+  require 0 <= id <= @items_short.size
+
+  if id == @items_short.size { @items_short.push(vacant) }
+  @set(id, short)
 }
 
-pub fn Standings.set(edit self, id: Id, short: Size) {
+pub fn Standings.set(edit self, id: Id, short: Int) {
   require 0 <= id < @items_short.size
 
   before = replace(edit @items_short[id], short)
@@ -32,18 +36,13 @@ pub fn Standings.set(edit self, id: Id, short: Size) {
   update_list(edit @near, id, is_near(before, @near_limit), is_near(short, @near_limit))
 }
 
-// Removes an entry, and gives its id to the last one.
-pub fn Standings.swap_remove(edit self, id: Id) {
+pub fn Standings.remove(edit self, id: Id) {
   require 0 <= id < @items_short.size
 
-  last = @items_short.size - 1
-  @set(id, @items_short[last])
-  @items_short.truncate(last)
-  @possible.swap_remove(last)
-  @near.swap_remove(last)
+  @set(id, vacant)
 }
 
-fn is_near(short: Size, near_limit: Size) -> Bool { 1 <= short <= near_limit }
+fn is_near(short: Int, near_limit: Size) -> Bool { 1 <= short <= near_limit }
 
 // Most changes leave an entry on the same lists, and then this saves a hash lookup.
 fn update_list(edit list: Set<Id>, id: Id, was_listed: Bool, is_listed: Bool) {

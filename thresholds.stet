@@ -2,9 +2,7 @@
 
 import sorted { SortedMap }
 import ./bag { Bag }
-
-// An entry's number, which is its position in the map.
-pub type Id = Int
+import ./ids { Id }
 
 // One item's thresholds. Each key, or rung, is an amount and an entry that needs it. An item that
 // no entry needs has no ladder.
