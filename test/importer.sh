@@ -80,3 +80,15 @@ fn main() {
   Console.print("out of stock: {workshop.stock().is_empty()}")
 }
 END
+
+# An importer's release proves the claims on the package's types again, for its own kind of item.
+expect_release phrases '1 possible' <<'END'
+import kitchen/ingredients { Bag, IngredientMap }
+
+fn main() {
+  phrase: List<Text> = ["olive", "oil"]
+  var cookbook = IngredientMap<List<Text>, Text>.new()
+  cookbook.put(Bag.of([(phrase, 2)]), "dressing")
+  Console.print("{cookbook.adjust(phrase, 2).now_possible.size} possible")
+}
+END
