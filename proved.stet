@@ -156,10 +156,23 @@ fn use_map<Item: Key + Ordered + Copy + Owned>(item: Item) {
 pub data Part { name: Text, size: Int }
 Part is Ordered
 
-pub fn use_every_item_type(number: Int, letter: Char, name: Text, pair: (Text, Int), part: Part) {
+pub data TaggedPart { name: Text, tags: List<Text> }
+TaggedPart is Ordered
+
+pub fn use_every_item_type(
+  number: Int,
+  letter: Char,
+  name: Text,
+  pair: (Text, Int),
+  part: Part,
+  tagged: TaggedPart,
+  kit: Bag<Text>,
+) {
   use_map(number)
   use_map(letter)
   use_map(name)
   use_map(pair)
   use_map(part)
+  use_map(tagged)
+  use_map(kit)
 }
