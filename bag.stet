@@ -77,7 +77,20 @@ internal fn Bag.of_distinct(take portions: List<Portion<Item>>) -> Bag<Item> {
 
   claim is_permutation(result.portions(), old portions)
 
-  portions.sort()
+  proof can_be_sorted(portions, portion => portion.item)
+  portions.sort_with((a, b) => a.item < b.item)
+  prove every j in 0..portions.size {
+    every i in 0..j { portions[i].item != portions[j].item }
+  }
+
+  prove every j in 0..portions.size {
+    every i in 0..j { not (portions[j].item < portions[i].item) }
+  }
+
+  prove every j in 0..portions.size {
+    every i in 0..j { portions[i].item < portions[j].item }
+  }
+
   Bag { sorted: Frozen.of(portions) }
 }
 
@@ -112,7 +125,22 @@ internal fn Bag.minus(self, taken: fn(Item) -> Int) -> Bag<Item> {
   }
 
   var left = List<Portion<Item>>()
-  for portion in @portions() {
+  for at, portion in @portions() {
+    invariant every j in 0..left.size {
+      every i in 0..j { left[i].item < left[j].item }
+    }
+
+    invariant every kept in left {
+      any i in 0..at {
+        @portions()[i].item == kept.item and kept.count == @portions()[i].count - taken(kept.item)
+      }
+    }
+
+    invariant every i in 0..at {
+      @portions()[i].count <= taken(@portions()[i].item)
+        or any kept in left { kept.item == @portions()[i].item }
+    }
+
     count = portion.count - taken(portion.item)
     if count > 0 { left.push(Portion { item: portion.item, count }) }
   }
@@ -151,14 +179,23 @@ pub fn totals<Item: Key + Ordered + Copy + Owned>(pairs: [(Item, Int)]) -> List<
   }
 
   var sums = List<(Item, i128)>()
-  in_order = pairs.sorted()
+  proof can_be_sorted(pairs, pair => pair.0)
+  var in_order = copy pairs
+  in_order.sort_with((a, b) => a.0 < b.0)
+  prove every j in 0..in_order.size {
+    every i in 0..j { in_order[i].0 <= in_order[j].0 }
+  }
+
   prove every item: Item { total_of(in_order, item) == total_of(pairs, item) }
   for at, pair in in_order {
     invariant every j in 0..sums.size {
       every i in 0..j { sums[i].0 < sums[j].0 }
     }
 
-    invariant every sum in sums { at > 0 and sum.0 <= in_order[at - 1].0 }
+    invariant every sum in sums {
+      every i in at..in_order.size { sum.0 <= in_order[i].0 }
+    }
+
     invariant every sum in sums { sum.1 == total_of(in_order[..at], sum.0) }
     invariant every other: Item {
       total_of(in_order[..at], other) == 0 or any sum in sums { sum.0 == other }
@@ -166,8 +203,16 @@ pub fn totals<Item: Key + Ordered + Copy + Owned>(pairs: [(Item, Int)]) -> List<
 
     (item, amount) = pair
     if sums.size > 0 and sums[sums.size - 1].0 == item {
+      prove every i in 0..sums.size - 1 { sums[i].0 != item } by {
+        order_is_strict(sums[i].0, item, item)
+      }
+
       sums[sums.size - 1].1 += amount
     } else {
+      prove every i in 0..sums.size { sums[i].0 < item and sums[i].0 != item } by {
+        order_is_strict(sums[i].0, sums[sums.size - 1].0, item)
+      }
+
       sums.push((item, amount))
     }
   }
@@ -178,6 +223,30 @@ pub fn totals<Item: Key + Ordered + Copy + Owned>(pairs: [(Item, Int)]) -> List<
 // The sum of the amounts that are paired with an item.
 pub spec fn total_of<Item: Equal + Exact>(pairs: [(Item, Int)], item: Item) -> Int {
   pairs.sum(pair => if pair.0 == item { pair.1 } else { 0 })
+}
+
+// An importer's release repeats this module's proofs for its own items. If those hold a list, the
+// prover can show these laws of their order, but doesn't think of them in a longer proof.
+
+// Any two of the items are equal or in one order, so they can be sorted.
+proof fn can_be_sorted<T: Exact, Item: Key + Ordered + Copy + Owned>(
+  xs: [T],
+  item_of: fn(T) -> Item,
+) {
+  claim every a in xs {
+    every b in xs {
+      item_of(a) < item_of(b) or item_of(b) < item_of(a) or item_of(a) == item_of(b)
+    }
+  }
+
+  claim is_strict_weak_order(xs, (a, b) => item_of(a) < item_of(b))
+}
+
+// The order is strict and transitive.
+proof fn order_is_strict<Item: Key + Ordered + Copy + Owned>(a: Item, b: Item, c: Item) {
+  claim if a < b { a != b }
+  claim if b <= c and b != c { b < c }
+  claim if a < b and b < c { a < c and a != c }
 }
 
 pub Bag<Item: Key + Ordered + Copy + Owned + Shown> is Shown {
