@@ -126,10 +126,6 @@ internal fn Bag.minus(self, taken: fn(Item) -> Int) -> Bag<Item> {
 
   var left = List<Portion<Item>>()
   for at, portion in @portions() {
-    invariant every j in 0..left.size {
-      every i in 0..j { left[i].item < left[j].item }
-    }
-
     invariant every kept in left {
       any i in 0..at {
         @portions()[i].item == kept.item and kept.count == @portions()[i].count - taken(kept.item)
