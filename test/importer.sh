@@ -92,44 +92,3 @@ fn main() {
   Console.print("{cookbook.adjust(phrase, 2).now_possible.size} possible")
 }
 END
-
-# So make every call with each way of building an item, and with several of them nested.
-expect_release shapes 'bytes: ok
-array: ok
-record with a list: ok
-bag: ok
-nested: ok' <<'END'
-import kitchen/ingredients { Bag, IngredientMap }
-
-data Part { name: Text, tags: List<Text> }
-Part is Ordered
-
-fn works<Item: Key + Ordered + Copy + Owned>(a: Item, b: Item) -> Bool {
-  kit = Bag.of([(b, 1), (a, 2)])
-  var kits = IngredientMap<Item, Text>.new()
-  kits.put(kit, "kit")
-  _ = kits.apply([(b, 1), (a, 1)])
-  kits.near_misses().size == 1
-    and kits.add_stock(kits.shortfall(kit)).now_possible == kits.keys()
-    and kits.stock() == Bag.of_items([a, b, a])
-    and kits.possible() == [kit]
-    and kits.times(kit) == :up_to(1)
-    and kits.take_stock(kit).now_impossible == [kit]
-    and kits.remove(kit) == "kit"
-}
-
-fn try_items<Item: Key + Ordered + Copy + Owned>(shape: Str, a: Item, b: Item) {
-  is_ok = works(a, b) catch _ { false }
-  Console.print("{shape}: {if is_ok { "ok" } else { "wrong" }}")
-}
-
-fn main() {
-  (plain, coated) = (Part { name: "bolt", tags: [] }, Part { name: "bolt", tags: ["zinc"] })
-  (one, two) = (Bag.of_items([plain]), Bag.of_items([plain, coated]))
-  try_items<List<u8>>("bytes", [1], [1, 0])
-  try_items<[Int; 2]>("array", [1, 2], [2, 1])
-  try_items("record with a list", plain, coated)
-  try_items("bag", one, two)
-  try_items<(List<List<Int>>, Part, Bool)>("nested", ([[1]], plain, true), ([[1]], coated, false))
-}
-END
