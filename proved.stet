@@ -122,7 +122,8 @@ pub fn edit_in_place<Item: Key + Ordered + Copy + Owned>(
 
 // A generic claim is only proved for the types that code calls its function with, and a call inside
 // a claim doesn't count. So the rest of this file makes every public call, and uses every rule
-// above, with each kind of item that README.md offers. Add any new call or rule here.
+// above, with each kind of item that README.md offers. Add any new call or rule here, or
+// test/every_call_is_proved.sh will fail.
 
 fn use_bag<Item: Key + Ordered + Copy + Owned>(item: Item) -> Bag<Item> {
   needs = Bag.of([(item, 2)]) catch _ { return Bag.empty() }
@@ -140,6 +141,7 @@ fn use_map<Item: Key + Ordered + Copy + Owned>(item: Item) {
   map.put(needs, 0)
   _ = (map.size(), map.has(needs), map.keys(), map.in_stock(item), map.stock(), map.near_limit())
   _ = (map.possible(), map.is_possible(needs), map.near_misses(), map.times(needs))
+  _ = (map.get(needs), map.at(needs), map.shortfall(needs))
   _ = edit_in_place(edit map, needs, 1)
   {
     _ = add_shortfall(edit map, needs)
@@ -147,7 +149,7 @@ fn use_map<Item: Key + Ordered + Copy + Owned>(item: Item) {
     add_anything(edit map, needs, needs)
     make_listed(edit map, needs)
     make_once(edit map, needs)
-    _ = (map.apply([]), map.adjust(item, 1))
+    _ = (map.apply([]), map.adjust(item, 1), map.add_stock(needs), map.take_stock(needs))
   } catch _ {}
 
   map.remove(needs)
