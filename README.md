@@ -60,7 +60,7 @@ For each item, the map orders the entries by the amount that they need, so a sto
 - A stock change moves each item by its total. It's refused exactly when one would go out of range, and then changes nothing. The error names the first such item in the items' own order, and says which way it would go.
 - A bag holds the counts that it was given, and is empty exactly when they're all zero. Two bags are the same key exactly when their counts are the same, whatever their order. If `Bag.of` fails, it names an item that's at fault.
 - The stock is enough for the number of times that's reported, and not for one more. Each `take_stock` of that bag lowers the number by one, and is refused at zero.
-- `put`, `remove` and an edit through `at` leave the other entries and the stock alone. `keys()` lists each entry once, and `size()` counts them.
+- `put`, `remove` and an edit through `get` or `at` leave the other entries and the stock alone. `keys()` lists each entry once, and `size()` counts them.
 - The search for crossed thresholds returns those and no others.
 
 ### Where the proofs stop
@@ -71,7 +71,7 @@ For each item, the map orders the entries by the amount that they need, so a sto
 
 ### Only tested
 - That a stock change does no work for entries whose threshold it doesn't cross, or for the rest of the stock, that `put` and `remove` do none for other entries, and that `possible()`, `near_misses()`, `keys()` and `stock()` work only on what they list. tests/work.tests counts the steps of each, for Int items, and compares small maps with large ones.
-- Printing, the order that bags sort in, and edits made through `get`.
+- Printing, and the order that bags sort in.
 - That another project can add the package and release it. test/importer.sh does so with the example above, and with record items.
 
 The tests also compare the whole map with a plain model, on generated steps, and with a full scan of thousands of entries. The times and the memory under Speed were measured by hand.

@@ -120,6 +120,19 @@ pub fn edit_in_place<Item: Key + Ordered + Copy + Owned>(
   replace(edit map.at(needs), value)
 }
 
+// An edit through `get` changes that entry's value if there is one, and nothing else.
+pub fn edit_if_there<Item: Key + Ordered + Copy + Owned>(
+  edit map: IngredientMap<Item, Int>,
+  needs: Bag<Item>,
+  value: Int,
+) {
+  claim map.get(needs) == if (old map).has(needs) { some(value) } else { none }
+  claim every other: Bag<Item> { other == needs or map.get(other) == (old map).get(other) }
+  claim every item: Item { map.in_stock(item) == (old map).in_stock(item) }
+
+  if edit map.get(needs) is some(stored) { stored = value }
+}
+
 // A generic claim is only proved for the types that code calls its function with, and a call inside
 // a claim doesn't count. So the rest of this file makes every public call, and uses every rule
 // above, with each kind of item that README.md offers. Add any new call or rule here, or
@@ -143,6 +156,7 @@ fn use_map<Item: Key + Ordered + Copy + Owned>(item: Item) {
   _ = (map.possible(), map.is_possible(needs), map.near_misses(), map.times(needs))
   _ = (map.get(needs), map.at(needs), map.shortfall(needs))
   _ = edit_in_place(edit map, needs, 1)
+  edit_if_there(edit map, needs, 2)
   {
     _ = add_shortfall(edit map, needs)
     _ = add_what_is_lacking(edit map, 0)
