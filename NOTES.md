@@ -1,7 +1,7 @@
 # Notes
 
 ## Open questions
-- **What is "just short"?** The spec doesn't say. Here a near miss is short of at most `near_limit` different items (one, unless the map was made with another limit), however many of each it lacks. Counting missing units instead would make a stock change touch entries whose threshold it doesn't cross, which the spec rules out.
+- **What is "just short"?** The spec doesn't say. Here a near miss is short of at most `near_limit` different items (one, unless the map was made with another limit), however many of each it lacks. So with the tiles b, n, n, "banana" is a near miss though it lacks three tiles, but "bone" isn't, though it lacks only two. An entry that needs one kind of item is a near miss even when there's none in stock. Counting missing units instead would make a stock change touch entries whose threshold it doesn't cross, which the spec rules out.
 - **Can two entries have the same requirements?** It's a map, so no: the second replaces the first, which is handed back. Anagrams can share a key by storing a list.
 
 ## Rules that must always hold

@@ -23,7 +23,7 @@ fn main() {
 demo/ has two longer programs, one for recipes and one for letter tiles.
 
 ## Bags
-An item can be anything that can be ordered and hashed: an integer, a Char, a Text, a tuple, or a record that `is Ordered`. It can't be or hold a float. A variant can't be ordered, so use its `name`. Counts are whole numbers, so measure in a small unit such as grams.
+An item can be anything that can be ordered and hashed: an integer, a Char, a Text, a tuple, a list, another bag, or a record that `is Ordered`. It can't be or hold a float. A variant can't be ordered, so use its `name`. A record that holds others of its own type, such as a tree, compiles but can't be released, so use its id. Counts are whole numbers, so measure in a small unit such as grams.
 
 | Call | What it does |
 |-|-|
@@ -64,17 +64,17 @@ For each item, the map orders the entries by the amount that they need, so a sto
 - The search for crossed thresholds returns those and no others.
 
 ### Where the proofs stop
-- **They're for particular types.** Each is checked for items that are an Int, a Char, a Text, a `(Text, Int)` tuple, and a record of a Text and an Int, with Int values. To have a rule proved for your own types, put a claim on a function of yours that calls the package, as the program in test/importer.sh does.
-- **The list of claims shows fewer types than are proved.** `stet prove` checks each program here for the types that it uses, and proved.stet uses all five, but `--list-claims` names just one program's. To see the five, name a function, as in `stet prove ingredients.stet apply`.
+- **They're for particular types.** Each is checked for items that are an Int, a Char, a Text, a `(Text, Int)` tuple, a record of a Text and an Int, a record of a Text and a list of them, and a bag of Texts, with Int values. To have a rule proved for your own types, put a claim on a function of yours that calls the package, as the program in test/importer.sh does.
+- **The list of claims shows fewer types than are proved.** `stet prove` checks each program here for the types that it uses, and proved.stet uses all seven, but `--list-claims` names just one program's. To see the others, name a function, as in `stet prove ingredients.stet apply`.
 - They're about calls that return, and they assume the claims of Stet's own libraries.
 - None of them is about speed.
 
 ### Only tested
 - That a stock change does no work for entries whose threshold it doesn't cross, or for the rest of the stock, that `put` and `remove` do none for other entries, and that `possible()`, `near_misses()`, `keys()` and `stock()` work only on what they list. tests/work.tests counts the steps of each, for Int items, and compares small maps with large ones.
 - Printing, and the order that bags sort in.
-- That another project can add the package and release it. test/importer.sh does so with the example above, and with record items.
+- That another project can add the package and release it. Its release repeats some of the proofs for its own item type, so this could fail for one that hasn't been tried. test/importer.sh tries the example above, records and lists. slow/item_shapes.sh, which the gate doesn't run, tries arrays, bags and nested items.
 
 The tests also compare the whole map with a plain model, on generated steps, and with a full scan of thousands of entries. The times and the memory under Speed were measured by hand.
 
 ### Checked at run time
-That `at` is given a key of the map, and some of the map's own indexes and counts.
+That `at` is given a key of the map, and some of the map's own indexes and counts. So a program that calls the package can say `must only panic explicitly`, but not `must not panic`.
