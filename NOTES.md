@@ -1,22 +1,28 @@
 # Notes
 
 ## Open questions
-- **What is "just short"?** The spec doesn't say. Here a near miss is short of at most `near_limit` different items (one, unless the map was made with another limit), however many of each it lacks. So with the tiles b, n, n, "banana" is a near miss though it lacks three tiles, but "bone" isn't, though it lacks only two. An entry that needs one kind of item is a near miss even when there's none in stock. Counting missing units instead would make a stock change touch entries whose threshold it doesn't cross, which the spec rules out.
-- **Can two entries have the same requirements?** It's a map, so no: the second replaces the first, which is handed back. Anagrams can share a key by storing a list.
+- **May a program that takes a `Report` apart need a `..`?** A report has to hold the changes to the extras, and older programs have to compile. Both hold for a program that reads, builds or passes on a report. But a Stet pattern names every field or ends in `..`, so `Report { now_possible, now_impossible } = report` no longer compiles until `..` is added, and no way of adding to a record avoids that. The alternative is to leave reports alone, and have users ask the map what its last change did to the extras.
 
 ## Rules that must always hold
 1. An entry is listed as possible exactly when the stock covers every quantity in its key.
 2. Adding a reported shortfall to the stock always makes that entry possible, and nothing less would.
-3. A batch of stock changes reports only net differences: every entry that ends up on the other side, once, and no other.
+3. A change to the stock or the plan reports only net differences, in what's possible and in the extras: every entry that ends up on the other side, once, and no other.
 4. Requirements match regardless of item order.
-5. The stock never goes below zero, and a batch that's refused changes nothing.
+5. The stock, planned counts and demands stay between zero and the largest Int, and anything that's refused changes nothing.
 6. An entry can be made as many times as the map says, and not once more.
-7. A stock change touches only the entries whose threshold it crosses.
-8. Listing takes time only for what's listed, and `put` and `remove` only for their own key.
-9. If several items of a batch would go out of range, the error names the first in the items' own order.
+7. A change to the stock or the plan, or making an entry, touches only the entries that it names, and those whose threshold the stock or the spare stock crosses from before the change to after it.
+8. Listing takes time only for what's listed, and `put` and `remove` only for their own key. Removing a planned entry may also cost what dropping it from the plan would.
+9. If several items of a batch would go out of range, the error names the first in the items' own order. A batch of plan changes names its first bad key in the bags' own order, and an item only if no key is bad.
+10. An item's demand is the total over the plan of each key's quantity times its planned count. Only entries are planned.
+11. After the shopping list is added to the stock, the whole plan can be made, in any order. Nothing less would do.
+12. An entry is listed as an extra exactly when the spare stock covers its key, so taking an extra's key from the stock never adds to the shopping list.
+13. Making a planned entry changes neither the shopping list nor the spare stock, and other planned entries never block it.
+14. An ordinary stock change never alters the plan, and is never refused because of it.
+15. With nothing planned, the million-entry benchmark takes at most half as much time and memory again as it did before there were plans.
 
 ## Other rules
-- `put` and `remove` return no report. A new entry is judged at once against the stock that's there.
+- `put` and `remove` return no report. A new entry is judged at once against the stock and the spare stock that are there.
 - The stock may hold items that no entry needs, and keeps them when entries are removed.
-- An entry with an empty key is always possible.
-- A bag that isn't a key of the map is never `is_possible`, even if the stock covers it.
+- An entry with an empty key is always possible, and always an extra.
+- A bag that isn't a key of the map is never `is_possible` or `is_extra`, even if the stock covers it, and its planned count is zero.
+- Making an entry zero times is accepted and changes nothing, even if it isn't planned.
