@@ -6,6 +6,7 @@ pub module
 import ./bag { total_of }
 import ./ids { Id, Ids }
 import ./standings { Standings, vacant }
+import ./tally { Tally, is_first_fault }
 import ./thresholds { Thresholds }
 
 pub type Bag<Item: Key + Ordered + Copy + Owned> = bag.Bag<Item>
@@ -17,7 +18,7 @@ pub type CountError<Item> = bag.CountError<Item>
 pub type IngredientMap<Item: Key + Ordered + Copy + Owned, V: Owned> {
   entries: Map<Bag<Item>, V>,
   ids: Ids,  // The two indexes know an entry by its id.
-  on_hand: Map<Item, Count>,
+  on_hand: Tally<Item>,
   thresholds: Thresholds<Item>,
   standings: Standings,
 }
@@ -59,7 +60,7 @@ pub fn IngredientMap.new(near_limit: Size = 1) -> IngredientMap<Item, V> {
   IngredientMap {
     entries: Map(),
     ids: Ids.new(),
-    on_hand: Map(),
+    on_hand: Tally.new(),
     thresholds: Thresholds.new(),
     standings: Standings.new(near_limit),
   }
@@ -123,13 +124,13 @@ pub fn IngredientMap.remove(edit self, needs: Bag<Item>) -> ignorable V? {
 
 // Stock
 
-pub fn IngredientMap.in_stock(self, item: read Item) -> Int { @on_hand.get(item) else 0 }
+pub fn IngredientMap.in_stock(self, item: read Item) -> Int { @on_hand.count(item) }
 
 // Returns all that's in stock.
 pub fn IngredientMap.stock(self) -> Bag<Item> {
   claim every item: Item { result.count(item) == @in_stock(item) }
 
-  Bag.of_distinct(@on_hand.map((item, count) => Portion { item, count }))
+  @on_hand.to_bag()
 }
 
 // Makes a batch of changes as one. Each adds an amount of an item to the stock, or takes it out if
@@ -157,7 +158,7 @@ pub fn IngredientMap.apply(edit self, changes: [(Item, Int)]) -> Report<Item>
   claim if succeeds { result.is_net_difference(old self, self) }
   claim @has_same_entries(old self)
 
-  levels = @levels_after(changes)
+  levels = @on_hand.levels_after(changes)
 
   // Each item moves once, and the falls come first. An entry that a fall rules out thus stays out,
   // and one that a rise allows stays allowed, so nothing that's reported has to be taken back.
@@ -275,49 +276,6 @@ pub fn IngredientMap.take_stock(edit self, items: Bag<Item>) -> Report<Item>
   @apply(items.as_changes(-1))
 }
 
-// Returns how much there would be of each item that the changes name.
-fn IngredientMap.levels_after(self, changes: [(Item, Int)]) -> List<(Item, Int)>
-    fails CountError<Item> {
-  claim fails == any item: Item {
-    not 0 <= @in_stock(item) + total_of(changes, item) <= Int.max_value()
-  }
-
-  claim if fails error {
-    is_first_fault(error, item => @in_stock(item) + total_of(changes, item))
-  }
-
-  claim if succeeds {
-    (every level in result {
-      0 <= level.1 == @in_stock(level.0) + total_of(changes, level.0)
-    })
-      and every item: Item {
-        total_of(changes, item) == 0 or result.any(level => level.0 == item)
-      }
-  }
-
-  sums = bag.totals(changes)
-  var levels = List<(Item, Int)>()
-  levels.reserve(sums.size)
-  for at, sum in sums {
-    invariant levels.size == at and every i in 0..at {
-      levels[i].0 == sums[i].0 and 0 <= levels[i].1 == @in_stock(sums[i].0) + sums[i].1
-    }
-
-    (item, total) = sum
-    prove every other: Item {
-      if other < item {
-        0 <= @in_stock(other) + total_of(changes, other) <= Int.max_value()
-      }
-    }
-
-    level = total + @in_stock(item)
-    if level < 0 { fail :negative(item) }
-    levels.push((item, Int.of(level) else fail :too_large(item)))
-  }
-
-  levels
-}
-
 // Sets the stock of one item, and updates the entries whose threshold that crosses.
 fn IngredientMap.set_level(edit self, item: read Item, level: Int, edit report: Report<Item>) {
   proved require level >= 0
@@ -337,7 +295,7 @@ fn IngredientMap.set_level(edit self, item: read Item, level: Int, edit report: 
   }
 
   before = @in_stock(item)
-  if level == 0 { @on_hand.swap_remove(item) } else { @on_hand.set(item, level) }
+  @on_hand.set(item, level)
 
   is_rise = level > before
   crossed = @thresholds.between(item, min(before, level), max(before, level))
@@ -524,21 +482,6 @@ pub spec fn IngredientMap.is_shortfall(self, lacks: Bag<Item>, needs: Bag<Item>)
   }
 }
 
-// Whether the error names the first item whose level is out of range, and says which way.
-spec fn is_first_fault<Item: Key + Ordered + Copy + Owned>(
-  error: CountError<Item>,
-  level_of: fn(Item) -> Int,
-) -> Bool {
-  (named, is_out_of_range) = match error {
-    :negative(item) => (item, level_of(item) < 0)
-    :too_large(item) => (item, level_of(item) > Int.max_value())
-  }
-
-  is_out_of_range and every item: Item {
-    if item < named { 0 <= level_of(item) <= Int.max_value() }
-  }
-}
-
 // Whether this map has an entry that its stock covers, and the other map's doesn't.
 spec fn IngredientMap.gained(self, needs: Bag<Item>, other: IngredientMap<Item, V>) -> Bool {
   @has(needs) and @covers(needs) and not other.covers(needs)
@@ -577,9 +520,9 @@ spec fn IngredientMap.keeps_all_but(
 // How many different items of the bag a stock has too few of.
 spec fn count_short<Item: Key + Ordered + Copy + Owned>(
   needs: Bag<Item>,
-  stock: Map<Item, Count>,
+  stock: Tally<Item>,
 ) -> Int {
-  needs.portions().count(portion => (stock.get(portion.item) else 0) < portion.count)
+  needs.portions().count(portion => stock.count(portion.item) < portion.count)
 }
 
 spec fn are_distinct<T: Equal + Exact>(xs: [T]) -> Bool {
@@ -591,12 +534,12 @@ spec fn are_distinct<T: Equal + Exact>(xs: [T]) -> Bool {
 // A change to one item only matters to a bag through the threshold for that item.
 proof fn one_item_changes<Item: Key + Ordered + Copy + Owned>(
   needs: Bag<Item>,
-  before: Map<Item, Count>,
-  after: Map<Item, Count>,
+  before: Tally<Item>,
+  after: Tally<Item>,
   item: Item,
 ) {
-  require every other: Item { other == item or before.get(other) == after.get(other) }
+  require every other: Item { other == item or before.count(other) == after.count(other) }
 
-  claim count_short(needs, after) - Int((after.get(item) else 0) < needs.count(item))
-    == count_short(needs, before) - Int((before.get(item) else 0) < needs.count(item))
+  claim count_short(needs, after) - Int(after.count(item) < needs.count(item))
+    == count_short(needs, before) - Int(before.count(item) < needs.count(item))
 }

@@ -1,0 +1,81 @@
+// A count for each item, which unlike a bag's can be changed.
+
+import ./bag { Bag, Count, CountError, Portion, total_of }
+
+// An item whose count is zero takes no room.
+pub type Tally<Item: Key + Ordered + Copy + Owned> { pub readonly counts: Map<Item, Count> }
+
+pub fn Tally.new() -> Tally<Item> { Tally { counts: Map() } }
+
+pub fn Tally.count(self, item: read Item) -> Int { @counts.get(item) else 0 }
+
+pub fn Tally.set(edit self, item: read Item, count: Int) {
+  require count >= 0
+  claim every other: Item {
+    @count(other) == if other == item { count } else { (old self).count(other) }
+  }
+
+  if count == 0 { @counts.swap_remove(item) } else { @counts.set(item, count) }
+}
+
+pub fn Tally.to_bag(self) -> Bag<Item> {
+  claim every item: Item { result.count(item) == @count(item) }
+
+  Bag.of_distinct(@counts.map((item, count) => Portion { item, count }))
+}
+
+// Returns how much there would be of each item that the changes name.
+pub fn Tally.levels_after(self, changes: [(Item, Int)]) -> List<(Item, Int)>
+    fails CountError<Item> {
+  claim fails == any item: Item {
+    not 0 <= @count(item) + total_of(changes, item) <= Int.max_value()
+  }
+
+  claim if fails error {
+    is_first_fault(error, item => @count(item) + total_of(changes, item))
+  }
+
+  claim if succeeds {
+    (every level in result { 0 <= level.1 == @count(level.0) + total_of(changes, level.0) })
+      and every item: Item {
+        total_of(changes, item) == 0 or result.any(level => level.0 == item)
+      }
+  }
+
+  sums = bag.totals(changes)
+  var levels = List<(Item, Int)>()
+  levels.reserve(sums.size)
+  for at, sum in sums {
+    invariant levels.size == at and every i in 0..at {
+      levels[i].0 == sums[i].0 and 0 <= levels[i].1 == @count(sums[i].0) + sums[i].1
+    }
+
+    (item, total) = sum
+    prove every other: Item {
+      if other < item {
+        0 <= @count(other) + total_of(changes, other) <= Int.max_value()
+      }
+    }
+
+    level = total + @count(item)
+    if level < 0 { fail :negative(item) }
+    levels.push((item, Int.of(level) else fail :too_large(item)))
+  }
+
+  levels
+}
+
+// Whether the error names the first item whose level is out of range, and says which way.
+pub spec fn is_first_fault<Item: Key + Ordered + Copy + Owned>(
+  error: CountError<Item>,
+  level_of: fn(Item) -> Int,
+) -> Bool {
+  (named, is_out_of_range) = match error {
+    :negative(item) => (item, level_of(item) < 0)
+    :too_large(item) => (item, level_of(item) > Int.max_value())
+  }
+
+  is_out_of_range and every item: Item {
+    if item < named { 0 <= level_of(item) <= Int.max_value() }
+  }
+}
