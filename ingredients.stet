@@ -4,10 +4,10 @@
 pub module
 
 import ./bag { total_of }
-import ./ids { Id, Ids }
+import ./catalog { Catalog, are_distinct }
+import ./ids { Id }
 import ./standings { Standings, vacant }
 import ./tally { Tally, is_first_fault }
-import ./thresholds { Thresholds }
 
 pub type Bag<Item: Key + Ordered + Copy + Owned> = bag.Bag<Item>
 pub type Portion<Item> = bag.Portion<Item>
@@ -16,27 +16,15 @@ pub type CountError<Item> = bag.CountError<Item>
 
 // Values of type V, each stored under the bag of items that it needs, and a stock of those items.
 pub type IngredientMap<Item: Key + Ordered + Copy + Owned, V: Owned> {
-  entries: Map<Bag<Item>, V>,
-  ids: Ids,  // The two indexes know an entry by its id.
+  catalog: Catalog<Item, V>,
   on_hand: Tally<Item>,
-  thresholds: Thresholds<Item>,
   standings: Standings,
 }
-  claim @ids.size == @entries.size
   // Every entry's count of the items that it's short of is up to date.
-  claim @standings.items_short.size == @ids.positions.size
-  claim every id in 0..@ids.positions.size {
+  claim @standings.items_short.size == @catalog.ids.positions.size
+  claim every id in 0..@catalog.ids.positions.size {
     @standings.items_short[id]
-      == if @ids.has(id) {
-        count_short(@entries.key_at(@ids.positions[id]), @on_hand)
-      } else {
-        vacant
-      }
-  }
-  // There's a threshold for each quantity in each key, and no others.
-  claim every item: Item, amount: Int, id: Id {
-    @thresholds.has(item, amount, id)
-      == (@ids.has(id) and amount > 0 and @entries.key_at(@ids.positions[id]).count(item) == amount)
+      == if @catalog.ids.has(id) { count_short(@catalog.key_of(id), @on_hand) } else { vacant }
   }
 
 // The keys of the entries that a stock change moved to the other side, in no particular order.
@@ -58,32 +46,30 @@ pub fn IngredientMap.new(near_limit: Size = 1) -> IngredientMap<Item, V> {
   claim every item: Item { result.in_stock(item) == 0 }
 
   IngredientMap {
-    entries: Map(),
-    ids: Ids.new(),
+    catalog: Catalog.new(),
     on_hand: Tally.new(),
-    thresholds: Thresholds.new(),
     standings: Standings.new(near_limit),
   }
 }
 
 // Entries
 
-pub fn IngredientMap.size(self) -> Size { @entries.size }
+pub fn IngredientMap.size(self) -> Size { @catalog.entries.size }
 
 pub fn IngredientMap.has(self, needs: Bag<Item>) -> Bool {
   claim result == (@get(needs) is not none)
 
-  @entries.has(needs)
+  @catalog.entries.has(needs)
 }
 
 // Returns the value that's stored under a key, to read or edit in place.
-pub fn IngredientMap.get(self, needs: Bag<Item>) -> edit V? { @entries.get(needs) }
+pub fn IngredientMap.get(self, needs: Bag<Item>) -> edit V? { @catalog.get(needs) }
 
 // Like `get`, for a key that's known to be in the map, such as one that was just reported.
 pub fn IngredientMap.at(self, needs: Bag<Item>) -> edit V {
   require @has(needs)
 
-  @entries[needs]
+  @catalog.at(needs)
 }
 
 // Returns every entry's key, in no particular order.
@@ -91,7 +77,7 @@ pub fn IngredientMap.keys(self) -> List<Bag<Item>> {
   claim every needs: Bag<Item> { result.has(needs) == @has(needs) }
   claim are_distinct(result) and result.size == @size()
 
-  @entries.keys()
+  @catalog.entries.keys()
 }
 
 // Stores a value under what it needs. Returns the value that it replaces, if the key had one.
@@ -99,15 +85,16 @@ pub fn IngredientMap.put(edit self, needs: Bag<Item>, take value: V) -> ignorabl
   claim identical(result, (old self).get(needs)) and identical(@get(needs), some(old value))
   claim @keeps_all_but(needs, old self)
 
-  short = needs.portions().count(portion => @in_stock(portion.item) < portion.count)
-  replaced = @entries.put(needs, value)
-  if replaced is none {
-    id = @ids.push()
-    @thresholds.add(id, needs)
-    @standings.add(id, short)
+  match @catalog.put(needs, value) {
+    :added(id) => {
+      @standings.add(
+        id,
+        needs.portions().count(portion => @on_hand.count(portion.item) < portion.count),
+      )
+      none
+    }
+    :replaced(replaced) => replaced
   }
-
-  replaced
 }
 
 // Removes an entry and returns its value, or returns none if there's no such entry.
@@ -115,11 +102,9 @@ pub fn IngredientMap.remove(edit self, needs: Bag<Item>) -> ignorable V? {
   claim identical(result, (old self).get(needs)) and not @has(needs)
   claim @keeps_all_but(needs, old self)
 
-  // The last entry moves into the gap. It keeps its id, so the indexes aren't affected by that.
-  id = @ids.swap_remove(try @entries.position(needs))
-  @thresholds.remove(id, needs)
+  (id, value) = try @catalog.remove(needs)
   @standings.remove(id)
-  @entries.swap_remove(needs)
+  value
 }
 
 // Stock
@@ -298,7 +283,7 @@ fn IngredientMap.set_level(edit self, item: read Item, level: Int, edit report: 
   @on_hand.set(item, level)
 
   is_rise = level > before
-  crossed = @thresholds.between(item, min(before, level), max(before, level))
+  crossed = @catalog.thresholds.between(item, min(before, level), max(before, level))
 
   // Those are the entries whose count changes, each listed once, and it changes by one.
   prove every j in 0..crossed.size {
@@ -306,50 +291,48 @@ fn IngredientMap.set_level(edit self, item: read Item, level: Int, edit report: 
   }
 
   prove every id in crossed {
-    @ids.has(id)
-      and min(before, level) < @entries.key_at(@ids.positions[id]).count(item) <= max(before, level)
+    @catalog.ids.has(id)
+      and min(before, level) < @catalog.key_of(id).count(item) <= max(before, level)
   }
 
   prove every id: Id {
-    if @ids.has(id)
-        and min(before, level)
-          < @entries.key_at(@ids.positions[id]).count(item)
-          <= max(before, level) {
+    if @catalog.ids.has(id)
+        and min(before, level) < @catalog.key_of(id).count(item) <= max(before, level) {
       crossed.has(id)
     }
   } by {
-    prove not @ids.has(id)
-      or @entries.key_at(@ids.positions[id]).count(item) == 0
-      or @thresholds.has(item, @entries.key_at(@ids.positions[id]).count(item), id)
+    prove not @catalog.ids.has(id)
+      or @catalog.key_of(id).count(item) == 0
+      or @catalog.thresholds.has(item, @catalog.key_of(id).count(item), id)
   }
 
   prove every id: Id {
-    if @ids.has(id) {
-      count_short(@entries.key_at(@ids.positions[id]), @on_hand)
+    if @catalog.ids.has(id) {
+      count_short(@catalog.key_of(id), @on_hand)
         == old @standings.items_short[id]
           + if not crossed.has(id) { 0 } else if is_rise { -1 } else { 1 }
     }
   } by {
-    one_item_changes(@entries.key_at(@ids.positions[id]), old @on_hand, @on_hand, item)
+    one_item_changes(@catalog.key_of(id), old @on_hand, @on_hand, item)
   }
 
   for at, id in crossed {
-    invariant @standings.items_short.size == @ids.positions.size
+    invariant @standings.items_short.size == @catalog.ids.positions.size
       and @standings.near_limit == old @standings.near_limit
-    invariant every other in 0..@ids.positions.size {
+    invariant every other in 0..@catalog.ids.positions.size {
       @standings.items_short[other]
-        == if crossed[at..].has(other) or not @ids.has(other) {
+        == if crossed[at..].has(other) or not @catalog.ids.has(other) {
           (old @standings.items_short)[other]
         } else {
-          count_short(@entries.key_at(@ids.positions[other]), @on_hand)
+          count_short(@catalog.key_of(other), @on_hand)
         }
     }
 
     invariant every needs: Bag<Item> {
       report.now_possible.count_of(needs)
         == (old report).now_possible.count_of(needs) + Int(
-          @entries.position(needs) is some(position)
-            and crossed[..at].has(@ids.by_position[position])
+          @catalog.id_of(needs) is some(found)
+            and crossed[..at].has(found)
             and count_short(needs, @on_hand) == 0
         )
     }
@@ -357,8 +340,8 @@ fn IngredientMap.set_level(edit self, item: read Item, level: Int, edit report: 
     invariant every needs: Bag<Item> {
       report.now_impossible.count_of(needs)
         == (old report).now_impossible.count_of(needs) + Int(
-          @entries.position(needs) is some(position)
-            and crossed[..at].has(@ids.by_position[position])
+          @catalog.id_of(needs) is some(found)
+            and crossed[..at].has(found)
             and count_short(needs, old @on_hand) == 0
         )
     }
@@ -366,13 +349,9 @@ fn IngredientMap.set_level(edit self, item: read Item, level: Int, edit report: 
     was_short = @standings.items_short[id]
     short = if is_rise { was_short - 1 } else { was_short + 1 }
     @standings.set(id, short)
-    if short == 0 {
-      report.now_possible.push(@entries.key_at(@ids.positions[id]))
-    }
+    if short == 0 { report.now_possible.push(@catalog.key_of(id)) }
 
-    if was_short == 0 {
-      report.now_impossible.push(@entries.key_at(@ids.positions[id]))
-    }
+    if was_short == 0 { report.now_impossible.push(@catalog.key_of(id)) }
   }
 
   // The invariants speak of counts and ids, and the claims of what's covered.
@@ -382,9 +361,8 @@ fn IngredientMap.set_level(edit self, item: read Item, level: Int, edit report: 
   }
 
   prove every needs: Bag<Item> {
-    if @entries.position(needs) is some(position) {
-      crossed.has(@ids.by_position[position])
-        == (count_short(needs, @on_hand) != count_short(needs, old @on_hand))
+    if @catalog.id_of(needs) is some(found) {
+      crossed.has(found) == (count_short(needs, @on_hand) != count_short(needs, old @on_hand))
     }
   }
 }
@@ -397,15 +375,14 @@ pub fn IngredientMap.possible(self) -> List<Bag<Item>> {
   claim every needs: Bag<Item> { result.has(needs) == (@has(needs) and @covers(needs)) }
   claim are_distinct(result)
 
-  @keys_of(@standings.possible)
+  @catalog.keys_of(@standings.possible)
 }
 
 // Returns true if there's an entry with this key, and the stock covers it.
 pub fn IngredientMap.is_possible(self, needs: Bag<Item>) -> Bool {
   claim result == (@has(needs) and @covers(needs))
 
-  @entries.position(needs) is some(position)
-    and @standings.items_short[@ids.by_position[position]] == 0
+  @catalog.id_of(needs) is some(id) and @standings.items_short[id] == 0
 }
 
 // Returns how many times over the stock covers `needs`, which doesn't have to be a key of the map.
@@ -444,7 +421,7 @@ pub fn IngredientMap.near_misses(self) -> List<NearMiss<Item>> {
   claim are_distinct(result.map(miss => miss.needs))
   claim every miss in result { @is_shortfall(miss.lacks, miss.needs) }
 
-  keys = @keys_of(@standings.near)
+  keys = @catalog.keys_of(@standings.near)
   var misses = List<NearMiss<Item>>()
   for at, needs in keys {
     invariant misses.size == at and every i in 0..at { misses[i].needs == keys[i] }
@@ -453,19 +430,6 @@ pub fn IngredientMap.near_misses(self) -> List<NearMiss<Item>> {
   }
 
   misses
-}
-
-// Returns the key of each entry on one of the live lists.
-fn IngredientMap.keys_of(self, listed: Set<Id>) -> List<Bag<Item>> {
-  proved require every id in listed { @ids.has(id) }
-  claim every needs: Bag<Item> {
-    result.has(needs)
-      == (@entries.position(needs) is some(position) and listed.has(@ids.by_position[position]))
-  }
-
-  claim are_distinct(result)
-
-  listed.map(id => @entries.key_at(@ids.positions[id]))
 }
 
 // The claims above are written in these terms, which are never compiled.
@@ -503,7 +467,7 @@ pub spec fn Report.is_net_difference<Item: Key + Ordered + Copy + Owned, V: Owne
 
 // Whether the entries and the limit are as they were before.
 spec fn IngredientMap.has_same_entries(self, before: IngredientMap<Item, V>) -> Bool {
-  identical(@entries, before.entries) and @near_limit() == before.near_limit()
+  identical(@catalog, before.catalog) and @near_limit() == before.near_limit()
 }
 
 // Whether the stock, the limit and every entry but one are as they were before.
@@ -523,12 +487,6 @@ spec fn count_short<Item: Key + Ordered + Copy + Owned>(
   stock: Tally<Item>,
 ) -> Int {
   needs.portions().count(portion => stock.count(portion.item) < portion.count)
-}
-
-spec fn are_distinct<T: Equal + Exact>(xs: [T]) -> Bool {
-  every j in 0..xs.size {
-    every i in 0..j { xs[i] != xs[j] }
-  }
 }
 
 // A change to one item only matters to a bag through the threshold for that item.
