@@ -5,9 +5,8 @@ pub module
 
 import ./bag { total_of }
 import ./catalog { Catalog, are_distinct }
-import ./ids { Id }
-import ./standings { Standings, vacant }
-import ./tally { Tally, is_first_fault }
+import ./supply { Supply, count_short }
+import ./tally { is_first_fault }
 
 pub type Bag<Item: Key + Ordered + Copy + Owned> = bag.Bag<Item>
 pub type Portion<Item> = bag.Portion<Item>
@@ -17,15 +16,9 @@ pub type CountError<Item> = bag.CountError<Item>
 // Values of type V, each stored under the bag of items that it needs, and a stock of those items.
 pub type IngredientMap<Item: Key + Ordered + Copy + Owned, V: Owned> {
   catalog: Catalog<Item, V>,
-  on_hand: Tally<Item>,
-  standings: Standings,
+  on_hand: Supply<Item>,
 }
-  // Every entry's count of the items that it's short of is up to date.
-  claim @standings.items_short.size == @catalog.ids.positions.size
-  claim every id in 0..@catalog.ids.positions.size {
-    @standings.items_short[id]
-      == if @catalog.ids.has(id) { count_short(@catalog.key_of(id), @on_hand) } else { vacant }
-  }
+  claim @on_hand.is_up_to_date(@catalog)
 
 // The keys of the entries that a stock change moved to the other side, in no particular order.
 pub data Report<Item: Key + Ordered + Copy + Owned> {
@@ -45,11 +38,7 @@ pub fn IngredientMap.new(near_limit: Size = 1) -> IngredientMap<Item, V> {
   claim result.size() == 0 and result.near_limit() == near_limit
   claim every item: Item { result.in_stock(item) == 0 }
 
-  IngredientMap {
-    catalog: Catalog.new(),
-    on_hand: Tally.new(),
-    standings: Standings.new(near_limit),
-  }
+  IngredientMap { catalog: Catalog.new(), on_hand: Supply.new(near_limit) }
 }
 
 // Entries
@@ -87,10 +76,7 @@ pub fn IngredientMap.put(edit self, needs: Bag<Item>, take value: V) -> ignorabl
 
   match @catalog.put(needs, value) {
     :added(id) => {
-      @standings.add(
-        id,
-        needs.portions().count(portion => @on_hand.count(portion.item) < portion.count),
-      )
+      @on_hand.add_entry(id, needs)
       none
     }
     :replaced(replaced) => replaced
@@ -103,19 +89,19 @@ pub fn IngredientMap.remove(edit self, needs: Bag<Item>) -> ignorable V? {
   claim @keeps_all_but(needs, old self)
 
   (id, value) = try @catalog.remove(needs)
-  @standings.remove(id)
+  @on_hand.remove_entry(id)
   value
 }
 
 // Stock
 
-pub fn IngredientMap.in_stock(self, item: read Item) -> Int { @on_hand.count(item) }
+pub fn IngredientMap.in_stock(self, item: read Item) -> Int { @on_hand.levels.count(item) }
 
 // Returns all that's in stock.
 pub fn IngredientMap.stock(self) -> Bag<Item> {
   claim every item: Item { result.count(item) == @in_stock(item) }
 
-  @on_hand.to_bag()
+  @on_hand.levels.to_bag()
 }
 
 // Makes a batch of changes as one. Each adds an amount of an item to the stock, or takes it out if
@@ -143,63 +129,8 @@ pub fn IngredientMap.apply(edit self, changes: [(Item, Int)]) -> Report<Item>
   claim if succeeds { result.is_net_difference(old self, self) }
   claim @has_same_entries(old self)
 
-  levels = @on_hand.levels_after(changes)
-
-  // Each item moves once, and the falls come first. An entry that a fall rules out thus stays out,
-  // and one that a rise allows stays allowed, so nothing that's reported has to be taken back.
-  var report = Report<Item> {}
-  for at, level in levels {
-    invariant @has_same_entries(old self) and report.is_net_difference(old self, self)
-    invariant every item: Item {
-      @in_stock(item)
-        == (old self).in_stock(item)
-          + if levels[..at].any(done => done.0 == item) {
-            min(total_of(changes, item), 0)
-          } else {
-            0
-          }
-    }
-
-    spec previous = self
-    if level.1 < @in_stock(level.0) { @set_level(level.0, level.1, edit report) }
-    prove every needs: Bag<Item> {
-      if @covers(needs) { previous.covers(needs) }
-    }
-
-    prove every needs: Bag<Item> {
-      if previous.covers(needs) { (old self).covers(needs) }
-    }
-  }
-
-  spec lowest = self
-  prove every item: Item {
-    lowest.in_stock(item) == (old self).in_stock(item) + min(total_of(changes, item), 0)
-  }
-
-  for at, level in levels {
-    invariant @has_same_entries(old self) and report.is_net_difference(old self, self)
-    invariant every item: Item {
-      @in_stock(item)
-        == lowest.in_stock(item)
-          + if levels[..at].any(done => done.0 == item) {
-            max(total_of(changes, item), 0)
-          } else {
-            0
-          }
-    }
-
-    spec previous = self
-    if level.1 > @in_stock(level.0) { @set_level(level.0, level.1, edit report) }
-    prove every needs: Bag<Item> {
-      if previous.covers(needs) { @covers(needs) }
-    }
-
-    prove every needs: Bag<Item> {
-      if @covers(needs) and (old self).covers(needs) { previous.covers(needs) }
-    }
-  }
-
-  report
+  moves = @on_hand.move_to(@on_hand.levels.after(changes), @catalog)
+  Report { now_possible: moves.gained, now_impossible: moves.lost }
 }
 
 // Like `apply`, for a single change.
@@ -261,112 +192,6 @@ pub fn IngredientMap.take_stock(edit self, items: Bag<Item>) -> Report<Item>
   @apply(items.as_changes(-1))
 }
 
-// Sets the stock of one item, and updates the entries whose threshold that crosses.
-fn IngredientMap.set_level(edit self, item: read Item, level: Int, edit report: Report<Item>) {
-  proved require level >= 0
-  claim every other: Item {
-    @in_stock(other) == if other == item { level } else { (old self).in_stock(other) }
-  }
-
-  claim @has_same_entries(old self)
-  claim every needs: Bag<Item> {
-    report.now_possible.count_of(needs)
-      == (old report).now_possible.count_of(needs) + Int(@gained(needs, old self))
-  }
-
-  claim every needs: Bag<Item> {
-    report.now_impossible.count_of(needs)
-      == (old report).now_impossible.count_of(needs) + Int((old self).gained(needs, self))
-  }
-
-  before = @in_stock(item)
-  @on_hand.set(item, level)
-
-  is_rise = level > before
-  crossed = @catalog.thresholds.between(item, min(before, level), max(before, level))
-
-  // Those are the entries whose count changes, each listed once, and it changes by one.
-  prove every j in 0..crossed.size {
-    every i in 0..j { crossed[i] != crossed[j] }
-  }
-
-  prove every id in crossed {
-    @catalog.ids.has(id)
-      and min(before, level) < @catalog.key_of(id).count(item) <= max(before, level)
-  }
-
-  prove every id: Id {
-    if @catalog.ids.has(id)
-        and min(before, level) < @catalog.key_of(id).count(item) <= max(before, level) {
-      crossed.has(id)
-    }
-  } by {
-    prove not @catalog.ids.has(id)
-      or @catalog.key_of(id).count(item) == 0
-      or @catalog.thresholds.has(item, @catalog.key_of(id).count(item), id)
-  }
-
-  prove every id: Id {
-    if @catalog.ids.has(id) {
-      count_short(@catalog.key_of(id), @on_hand)
-        == old @standings.items_short[id]
-          + if not crossed.has(id) { 0 } else if is_rise { -1 } else { 1 }
-    }
-  } by {
-    one_item_changes(@catalog.key_of(id), old @on_hand, @on_hand, item)
-  }
-
-  for at, id in crossed {
-    invariant @standings.items_short.size == @catalog.ids.positions.size
-      and @standings.near_limit == old @standings.near_limit
-    invariant every other in 0..@catalog.ids.positions.size {
-      @standings.items_short[other]
-        == if crossed[at..].has(other) or not @catalog.ids.has(other) {
-          (old @standings.items_short)[other]
-        } else {
-          count_short(@catalog.key_of(other), @on_hand)
-        }
-    }
-
-    invariant every needs: Bag<Item> {
-      report.now_possible.count_of(needs)
-        == (old report).now_possible.count_of(needs) + Int(
-          @catalog.id_of(needs) is some(found)
-            and crossed[..at].has(found)
-            and count_short(needs, @on_hand) == 0
-        )
-    }
-
-    invariant every needs: Bag<Item> {
-      report.now_impossible.count_of(needs)
-        == (old report).now_impossible.count_of(needs) + Int(
-          @catalog.id_of(needs) is some(found)
-            and crossed[..at].has(found)
-            and count_short(needs, old @on_hand) == 0
-        )
-    }
-
-    was_short = @standings.items_short[id]
-    short = if is_rise { was_short - 1 } else { was_short + 1 }
-    @standings.set(id, short)
-    if short == 0 { report.now_possible.push(@catalog.key_of(id)) }
-
-    if was_short == 0 { report.now_impossible.push(@catalog.key_of(id)) }
-  }
-
-  // The invariants speak of counts and ids, and the claims of what's covered.
-  prove every needs: Bag<Item> { @covers(needs) == (count_short(needs, @on_hand) == 0) }
-  prove every needs: Bag<Item> {
-    (old self).covers(needs) == (count_short(needs, old @on_hand) == 0)
-  }
-
-  prove every needs: Bag<Item> {
-    if @catalog.id_of(needs) is some(found) {
-      crossed.has(found) == (count_short(needs, @on_hand) != count_short(needs, old @on_hand))
-    }
-  }
-}
-
 // What can be made
 
 // Returns the keys of the entries that the stock covers, in no particular order. Each is judged
@@ -375,14 +200,14 @@ pub fn IngredientMap.possible(self) -> List<Bag<Item>> {
   claim every needs: Bag<Item> { result.has(needs) == (@has(needs) and @covers(needs)) }
   claim are_distinct(result)
 
-  @catalog.keys_of(@standings.possible)
+  @catalog.keys_of(@on_hand.standings.possible)
 }
 
 // Returns true if there's an entry with this key, and the stock covers it.
 pub fn IngredientMap.is_possible(self, needs: Bag<Item>) -> Bool {
   claim result == (@has(needs) and @covers(needs))
 
-  @catalog.id_of(needs) is some(id) and @standings.items_short[id] == 0
+  @on_hand.covers_entry(needs, @catalog)
 }
 
 // Returns how many times over the stock covers `needs`, which doesn't have to be a key of the map.
@@ -409,19 +234,19 @@ pub fn IngredientMap.shortfall(self, needs: Bag<Item>) -> Bag<Item> {
 }
 
 // Returns how many different items a near miss may be short of.
-pub fn IngredientMap.near_limit(self) -> Size { @standings.near_limit }
+pub fn IngredientMap.near_limit(self) -> Size { @on_hand.standings.near_limit }
 
 // Returns the entries that fall just short, with what each lacks, in no particular order.
 pub fn IngredientMap.near_misses(self) -> List<NearMiss<Item>> {
   claim every needs: Bag<Item> {
     result.any(miss => miss.needs == needs)
-      == (@has(needs) and 1 <= count_short(needs, @on_hand) <= @near_limit())
+      == (@has(needs) and 1 <= count_short(needs, @on_hand.levels) <= @near_limit())
   }
 
   claim are_distinct(result.map(miss => miss.needs))
   claim every miss in result { @is_shortfall(miss.lacks, miss.needs) }
 
-  keys = @catalog.keys_of(@standings.near)
+  keys = @catalog.keys_of(@on_hand.standings.near)
   var misses = List<NearMiss<Item>>()
   for at, needs in keys {
     invariant misses.size == at and every i in 0..at { misses[i].needs == keys[i] }
@@ -476,28 +301,7 @@ spec fn IngredientMap.keeps_all_but(
   needs: Bag<Item>,
   before: IngredientMap<Item, V>,
 ) -> Bool {
-  identical(@on_hand, before.on_hand)
+  identical(@on_hand.levels, before.on_hand.levels)
     and @near_limit() == before.near_limit()
     and every other: Bag<Item> { other == needs or identical(@get(other), before.get(other)) }
-}
-
-// How many different items of the bag a stock has too few of.
-spec fn count_short<Item: Key + Ordered + Copy + Owned>(
-  needs: Bag<Item>,
-  stock: Tally<Item>,
-) -> Int {
-  needs.portions().count(portion => stock.count(portion.item) < portion.count)
-}
-
-// A change to one item only matters to a bag through the threshold for that item.
-proof fn one_item_changes<Item: Key + Ordered + Copy + Owned>(
-  needs: Bag<Item>,
-  before: Tally<Item>,
-  after: Tally<Item>,
-  item: Item,
-) {
-  require every other: Item { other == item or before.count(other) == after.count(other) }
-
-  claim count_short(needs, after) - Int(after.count(item) < needs.count(item))
-    == count_short(needs, before) - Int(before.count(item) < needs.count(item))
 }

@@ -25,8 +25,7 @@ pub fn Tally.to_bag(self) -> Bag<Item> {
 }
 
 // Returns how much there would be of each item that the changes name.
-pub fn Tally.levels_after(self, changes: [(Item, Int)]) -> List<(Item, Int)>
-    fails CountError<Item> {
+pub fn Tally.after(self, changes: [(Item, Int)]) -> List<(Item, Int)> fails CountError<Item> {
   claim fails == any item: Item {
     not 0 <= @count(item) + total_of(changes, item) <= Int.max_value()
   }
@@ -63,6 +62,25 @@ pub fn Tally.levels_after(self, changes: [(Item, Int)]) -> List<(Item, Int)>
   }
 
   levels
+}
+
+// Whether there's at least as much of every item as the bag has.
+pub spec fn Tally.covers(self, needs: Bag<Item>) -> Bool {
+  every portion in needs.portions() { @count(portion.item) >= portion.count }
+}
+
+// Whether the items that are named have these levels, and the others are as they were before.
+pub spec fn Tally.is_moved_to(self, levels: [(Item, Int)], before: Tally<Item>) -> Bool {
+  (every level in levels { @count(level.0) == level.1 }) and every item: Item {
+    @count(item) == before.count(item) or any level in levels { level.0 == item }
+  }
+}
+
+// Whether a tally could have all of these levels at once.
+pub spec fn are_levels<Item: Key + Ordered + Copy + Owned>(levels: [(Item, Int)]) -> Bool {
+  every a in levels {
+    a.1 >= 0 and every b in levels { a.0 != b.0 or a.1 == b.1 }
+  }
 }
 
 // Whether the error names the first item whose level is out of range, and says which way.
