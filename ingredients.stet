@@ -5,6 +5,7 @@ pub module
 
 import ./bag { total_of }
 import ./catalog { Catalog, are_distinct }
+import ./plan { Plan }
 import ./supply { Supply, count_short }
 import ./tally { is_first_fault }
 
@@ -12,13 +13,20 @@ pub type Bag<Item: Key + Ordered + Copy + Owned> = bag.Bag<Item>
 pub type Portion<Item> = bag.Portion<Item>
 pub type Count = bag.Count
 pub type CountError<Item> = bag.CountError<Item>
+pub type PlanError<Item: Key + Ordered + Copy + Owned> = plan.PlanError<Item>
 
 // Values of type V, each stored under the bag of items that it needs, and a stock of those items.
+// Entries can also be planned, to see what they need together.
 pub type IngredientMap<Item: Key + Ordered + Copy + Owned, V: Owned> {
   catalog: Catalog<Item, V>,
   on_hand: Supply<Item>,
+  plan: Plan<Item>,
 }
   claim @on_hand.is_up_to_date(@catalog)
+  // Only entries are planned.
+  claim every needs: Bag<Item> {
+    @plan.planned.count(needs) == 0 or @catalog.entries.has(needs)
+  }
 
 // The keys of the entries that a stock change moved to the other side, in no particular order.
 pub data Report<Item: Key + Ordered + Copy + Owned> {
@@ -38,7 +46,7 @@ pub fn IngredientMap.new(near_limit: Size = 1) -> IngredientMap<Item, V> {
   claim result.size() == 0 and result.near_limit() == near_limit
   claim every item: Item { result.in_stock(item) == 0 }
 
-  IngredientMap { catalog: Catalog.new(), on_hand: Supply.new(near_limit) }
+  IngredientMap { catalog: Catalog.new(), on_hand: Supply.new(near_limit), plan: Plan.new() }
 }
 
 // Entries
@@ -83,10 +91,16 @@ pub fn IngredientMap.put(edit self, needs: Bag<Item>, take value: V) -> ignorabl
   }
 }
 
-// Removes an entry and returns its value, or returns none if there's no such entry.
+// Removes an entry and returns its value, or returns none if there's no such entry. It's dropped
+// from the plan too.
 pub fn IngredientMap.remove(edit self, needs: Bag<Item>) -> ignorable V? {
   claim identical(result, (old self).get(needs)) and not @has(needs)
   claim @keeps_all_but(needs, old self)
+
+  planned = @planned_count(needs)
+  if planned > 0 {
+    @change_plan([(needs, -planned)]) catch _ { never }
+  }
 
   (id, value) = try @catalog.remove(needs)
   @on_hand.remove_entry(id)
@@ -255,6 +269,29 @@ pub fn IngredientMap.near_misses(self) -> List<NearMiss<Item>> {
   }
 
   misses
+}
+
+// The plan
+
+// Returns each planned entry's key with its planned count, in no particular order.
+pub fn IngredientMap.plan(self) -> List<(Bag<Item>, Int)> {
+  @plan.planned.counts.map((needs, count) => (needs, Int(count)))
+}
+
+// Returns how many times an entry is planned, which is zero if there's no such entry.
+pub fn IngredientMap.planned_count(self, needs: Bag<Item>) -> Int { @plan.planned.count(needs) }
+
+// Returns how much of an item the whole plan needs.
+pub fn IngredientMap.demand(self, item: read Item) -> Int { @plan.demands.count(item) }
+
+// Makes a batch of changes to the plan as one. Each adds an amount to an entry's planned count, and
+// only a key's total matters. The plan may need more than there is in stock.
+//
+// It fails, and changes nothing, if a key is no entry, or a planned count would end up below zero
+// or more than an Int holds. The error names the first such key in the bags' own order. Otherwise
+// it fails if a demand would be more than an Int holds, and names the first such item.
+pub fn IngredientMap.change_plan(edit self, changes: [(Bag<Item>, Int)]) fails PlanError<Item> {
+  _ = @plan.change(changes, @catalog)
 }
 
 // The claims above are written in these terms, which are never compiled.

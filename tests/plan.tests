@@ -1,0 +1,122 @@
+// Plans a small kitchen's meals, as an importer would.
+
+import ingredients { Bag, IngredientMap, PlanError }
+
+type Kitchen = IngredientMap<Text, Text>
+
+const most = Int.max_value()
+
+fn bag(pairs: [(Text, Int)]) -> Bag<Text> {
+  Bag.of(pairs) catch _ { never }
+}
+
+fn pancakes() -> Bag<Text> { bag([("egg", 2), ("flour", 250)]) }
+
+fn omelet() -> Bag<Text> { bag([("butter", 10), ("egg", 3)]) }
+
+fn toast() -> Bag<Text> { bag([("bread", 2), ("butter", 10)]) }
+
+// This isn't an entry.
+fn jam() -> Bag<Text> { bag([("jam", 1)]) }
+
+fn menu() -> List<(Bag<Text>, Int)> { [(omelet(), 1), (pancakes(), 2)] }
+
+fn kitchen() -> Kitchen {
+  var map = Kitchen.new()
+  map.put(pancakes(), "pancakes")
+  map.put(omelet(), "omelet")
+  map.put(toast(), "toast")
+  _ = map.apply([("bread", 4), ("butter", 30), ("egg", 6), ("flour", 1000)])
+  map
+}
+
+fn kitchen_with_menu() -> Kitchen {
+  var map = kitchen()
+  map.change_plan(menu())
+  map
+}
+
+test "the demand for an item is its total over the plan, and may exceed the stock" {
+  map = kitchen_with_menu()
+  expect map.plan().sorted() == menu()
+  expect map.planned_count(pancakes()) == 2 and map.planned_count(toast()) == 0
+  expect map.demand("egg") == 7 and map.demand("butter") == 10 and map.demand("bread") == 0
+}
+
+test "a refused batch names its first bad key, or else item, and leaves the plan alone" {
+  var map = kitchen_with_menu()
+  expect map.change_plan([(jam(), 1), (pancakes(), -3), (toast(), 1)]) fails :count_negative(
+    pancakes()
+  )
+  expect map.plan().sorted() == menu()
+  expect map.change_plan([(toast(), 1), (jam(), 0)]) fails :no_entry(jam())
+  expect map.plan().sorted() == menu()
+  expect map.change_plan([(toast(), 4_611_686_018_427_387_904)]) fails :demand_too_large("bread")
+  expect map.plan().sorted() == menu()
+}
+
+test "a bad key comes before any demand, and a missing one before its own count" {
+  var map = kitchen_with_menu()
+  expect map.change_plan([(toast(), most), (jam(), -1)]) fails :no_entry(jam())
+  expect map.change_plan([(pancakes(), -3), (omelet(), most)]) fails :count_too_large(omelet())
+  expect map.change_plan([(toast(), Int.min_value())]) fails :count_negative(toast())
+}
+
+test "only the totals of a batch of plan changes have to be in range" {
+  var map = kitchen()
+  map.change_plan([(toast(), most), (toast(), most), (toast(), -most), (toast(), 1 - most)])
+  expect map.plan() == [(toast(), 1)]
+
+  // The eggs for both would be too many, whichever of them is changed first.
+  (many_pancakes, many_omelets) = (bag([("egg", 2)]), bag([("egg", 3)]))
+  map.put(many_pancakes, "plain pancakes")
+  map.put(many_omelets, "plain omelet")
+  map.change_plan([(many_pancakes, most / 2)])
+  map.change_plan([(many_omelets, most / 3), (many_pancakes, -(most / 2))])
+  map.change_plan([(many_omelets, -(most / 3)), (many_pancakes, most / 2)])
+  expect map.demand("egg") == most - 1
+}
+
+test "a demand can be as large as an Int, and no larger" {
+  (grain, beach) = (bag([("sand", 1)]), bag([("sand", most - 1)]))
+  var map = Kitchen.new()
+  map.put(grain, "grain")
+  map.put(beach, "beach")
+  map.change_plan([(beach, 1), (grain, 1)])
+  expect map.demand("sand") == most
+  expect map.change_plan([(grain, 1)]) fails :demand_too_large("sand")
+}
+
+test "the first item in too much demand is named, however far past the limit the others are" {
+  var map = Kitchen.new()
+  keys = List.filled_by(5, n => bag([("clay", 1), ("sand", most - n), ("water", 1)]))
+  for needs in keys { map.put(needs, "bricks") }
+
+  // The demand for sand is more than an i128 holds. That for clay is only too large in total.
+  expect map.change_plan(keys.map(needs => (needs, most))) fails :demand_too_large("clay")
+  expect map.change_plan(keys.map(needs => (needs, most / 5))) fails :demand_too_large("sand")
+
+  rinse = bag([("water", most)])
+  map.put(rinse, "rinse")
+  expect map.change_plan([(rinse, 1), (keys[0], 2)]) fails :demand_too_large("sand")
+  expect map.plan().is_empty()
+}
+
+test "plan errors print for people" {
+  expect "{PlanError<Text>.no_entry(jam())}" == "there's no entry for 1 jam"
+  expect "{PlanError<Text>.count_negative(jam())}"
+    == "the planned count of the entry for 1 jam would be below zero"
+  expect "{PlanError<Text>.count_too_large(jam())}"
+    == "the planned count of the entry for 1 jam would be too large"
+  expect "{PlanError<Text>.demand_too_large("egg")}" == "the demand for egg would be too large"
+}
+
+test "replacing a value keeps the planned count, and removing the entry drops it" {
+  var map = kitchen_with_menu()
+  map.put(bag([("flour", 250), ("egg", 2)]), "crepes")
+  expect map.planned_count(pancakes()) == 2
+  map.remove(pancakes())
+  expect map.plan() == [(omelet(), 1)] and map.demand("egg") == 3
+  map.put(pancakes(), "pancakes")
+  expect map.planned_count(pancakes()) == 0
+}
