@@ -4,10 +4,11 @@
 pub module
 
 import ./bag { total_of }
+import ./balance { Balance }
 import ./catalog { Catalog, are_distinct }
 import ./plan { Plan }
 import ./supply { Supply, count_short }
-import ./tally { is_first_fault }
+import ./tally { Tally, is_first_fault }
 
 pub type Bag<Item: Key + Ordered + Copy + Owned> = bag.Bag<Item>
 pub type Portion<Item> = bag.Portion<Item>
@@ -21,17 +22,21 @@ pub type IngredientMap<Item: Key + Ordered + Copy + Owned, V: Owned> {
   catalog: Catalog<Item, V>,
   on_hand: Supply<Item>,
   plan: Plan<Item>,
+  balance: Balance<Item>,
 }
-  claim @on_hand.is_up_to_date(@catalog)
+  claim @on_hand.is_up_to_date(@catalog) and @balance.spare.is_up_to_date(@catalog)
+  claim @balance.is_of(@on_hand.levels, @plan.demands)
   // Only entries are planned.
   claim every needs: Bag<Item> {
     @plan.planned.count(needs) == 0 or @catalog.entries.has(needs)
   }
 
-// The keys of the entries that a stock change moved to the other side, in no particular order.
+// The keys of the entries that a change moved to the other side, in no particular order.
 pub data Report<Item: Key + Ordered + Copy + Owned> {
   now_possible: List<Bag<Item>> = [],
   now_impossible: List<Bag<Item>> = [],
+  now_extra: List<Bag<Item>> = [],
+  no_longer_extra: List<Bag<Item>> = [],
 }
 
 // An entry that falls just short: its key, and what the stock would have to gain to cover it.
@@ -46,7 +51,12 @@ pub fn IngredientMap.new(near_limit: Size = 1) -> IngredientMap<Item, V> {
   claim result.size() == 0 and result.near_limit() == near_limit
   claim every item: Item { result.in_stock(item) == 0 }
 
-  IngredientMap { catalog: Catalog.new(), on_hand: Supply.new(near_limit), plan: Plan.new() }
+  IngredientMap {
+    catalog: Catalog.new(),
+    on_hand: Supply.new(near_limit),
+    plan: Plan.new(),
+    balance: Balance.new(),
+  }
 }
 
 // Entries
@@ -85,6 +95,7 @@ pub fn IngredientMap.put(edit self, needs: Bag<Item>, take value: V) -> ignorabl
   match @catalog.put(needs, value) {
     :added(id) => {
       @on_hand.add_entry(id, needs)
+      @balance.add_entry(id, needs)
       none
     }
     :replaced(replaced) => replaced
@@ -99,11 +110,12 @@ pub fn IngredientMap.remove(edit self, needs: Bag<Item>) -> ignorable V? {
 
   planned = @planned_count(needs)
   if planned > 0 {
-    @change_plan([(needs, -planned)]) catch _ { never }
+    _ = @change_plan([(needs, -planned)]) catch _ { never }
   }
 
   (id, value) = try @catalog.remove(needs)
   @on_hand.remove_entry(id)
+  @balance.remove_entry(id)
   value
 }
 
@@ -143,8 +155,15 @@ pub fn IngredientMap.apply(edit self, changes: [(Item, Int)]) -> Report<Item>
   claim if succeeds { result.is_net_difference(old self, self) }
   claim @has_same_entries(old self)
 
-  moves = @on_hand.move_to(@on_hand.levels.after(changes), @catalog)
-  Report { now_possible: moves.gained, now_impossible: moves.lost }
+  levels = @on_hand.levels.after(changes)
+  moves = @on_hand.move_to(levels, @catalog)
+  extras = @balance.update(levels.map(level => level.0), @on_hand.levels, @plan.demands, @catalog)
+  Report {
+    now_possible: moves.gained,
+    now_impossible: moves.lost,
+    now_extra: extras.gained,
+    no_longer_extra: extras.lost,
+  }
 }
 
 // Like `apply`, for a single change.
@@ -233,7 +252,11 @@ pub fn IngredientMap.times(self, needs: Bag<Item>) -> Times {
       and any portion in needs.portions() { (times + 1) * portion.count > @in_stock(portion.item) }
   }
 
-  fewest = needs.portions().map(portion => @in_stock(portion.item) / portion.count).min()
+  times_over(@on_hand.levels, needs)
+}
+
+fn times_over<Item: Key + Ordered + Copy + Owned>(levels: Tally<Item>, needs: Bag<Item>) -> Times {
+  fewest = needs.portions().map(portion => levels.count(portion.item) / portion.count).min()
   if fewest is some(times) { :up_to(times) } else { :unlimited }
 }
 
@@ -290,8 +313,35 @@ pub fn IngredientMap.demand(self, item: read Item) -> Int { @plan.demands.count(
 // It fails, and changes nothing, if a key is no entry, or a planned count would end up below zero
 // or more than an Int holds. The error names the first such key in the bags' own order. Otherwise
 // it fails if a demand would be more than an Int holds, and names the first such item.
-pub fn IngredientMap.change_plan(edit self, changes: [(Bag<Item>, Int)]) fails PlanError<Item> {
-  _ = @plan.change(changes, @catalog)
+pub fn IngredientMap.change_plan(edit self, changes: [(Bag<Item>, Int)]) -> Report<Item>
+    fails PlanError<Item> {
+  items = @plan.change(changes, @catalog)
+  extras = @balance.update(items, @on_hand.levels, @plan.demands, @catalog)
+  Report { now_extra: extras.gained, no_longer_extra: extras.lost }
+}
+
+// Returns the least that the stock would have to gain to be enough for the whole plan.
+pub fn IngredientMap.shopping_list(self) -> Bag<Item> { @balance.to_buy.to_bag() }
+
+// Extras
+
+// Returns how much of an item is in stock beyond what the plan needs.
+pub fn IngredientMap.spare(self, item: read Item) -> Int { @balance.spare.levels.count(item) }
+
+// Returns the keys of the entries that the spare stock covers, planned or not, in no particular
+// order. Each is judged alone.
+pub fn IngredientMap.extras(self) -> List<Bag<Item>> {
+  @catalog.keys_of(@balance.spare.standings.possible)
+}
+
+// Returns true if there's an entry with this key, and the spare stock covers it.
+pub fn IngredientMap.is_extra(self, needs: Bag<Item>) -> Bool {
+  @balance.spare.covers_entry(needs, @catalog)
+}
+
+// Like `times`, for the spare stock.
+pub fn IngredientMap.spare_times(self, needs: Bag<Item>) -> Times {
+  times_over(@balance.spare.levels, needs)
 }
 
 // The claims above are written in these terms, which are never compiled.

@@ -15,6 +15,11 @@ fn kitchen() -> Kitchen {
   recipes
 }
 
+// With nothing planned, the extras are just the entries that are possible.
+fn unplanned_report(gained: List<Bag<Text>>, lost: List<Bag<Text>>) -> Report<Text> {
+  Report { now_possible: gained, now_impossible: lost, now_extra: gained, no_longer_extra: lost }
+}
+
 test "an entry is found whatever the order of its key" {
   var recipes = kitchen()
   reordered = Bag<Text>.of([("butter", 1), ("egg", 3)])
@@ -36,11 +41,11 @@ test "an entry is possible from exactly the amount that it needs" {
   var recipes = kitchen()
   expect recipes.adjust("butter", 1) == Report {}
   expect recipes.adjust("egg", 2) == Report {}
-  expect recipes.adjust("egg", 1) == Report { now_possible: [omelet()] }
+  expect recipes.adjust("egg", 1) == unplanned_report([omelet()], [])
   expect recipes.possible() == [omelet()]
   expect recipes.adjust("egg", 1) == Report {}
   expect recipes.adjust("egg", -1) == Report {}
-  expect recipes.adjust("egg", -1) == Report { now_impossible: [omelet()] }
+  expect recipes.adjust("egg", -1) == unplanned_report([], [omelet()])
   expect recipes.possible().is_empty()
 }
 
@@ -64,7 +69,7 @@ test "the entry that fills a removed one's place still follows the stock" {
   recipes.remove(omelet())
   _ = recipes.adjust("egg", 3)
   expect recipes.adjust("butter", 1) == Report {}
-  expect recipes.adjust("flour", 300) == Report { now_possible: [pancakes()] }
+  expect recipes.adjust("flour", 300) == unplanned_report([pancakes()], [])
 }
 
 test "the stock can't go below zero or overflow" {
@@ -95,7 +100,7 @@ test "an entry that loses two items at once is reported once" {
   var recipes = kitchen()
   _ = recipes.add_stock(omelet())
   expect recipes.apply([("butter", -1), ("egg", -1), ("flour", 300)])
-    == Report { now_possible: [pancakes()], now_impossible: [omelet()] }
+    == unplanned_report([pancakes()], [omelet()])
 }
 
 test "only a batch's totals have to be in range" {
@@ -129,7 +134,7 @@ test "a near miss says what it lacks, and adding that makes it possible" {
   _ = recipes.apply([("egg", 2), ("flour", 120)])
   lacks = Bag<Text>.of([("flour", 180)])
   expect recipes.near_misses() == [NearMiss { needs: pancakes(), lacks }]
-  expect recipes.add_stock(lacks) == Report { now_possible: [pancakes()] }
+  expect recipes.add_stock(lacks) == unplanned_report([pancakes()], [])
   expect recipes.near_misses().is_empty() and recipes.shortfall(pancakes()).is_empty()
 }
 
@@ -145,7 +150,7 @@ test "the largest shortfall can still be added" {
   var recipes = Kitchen.new()
   recipes.put(beach, "beach")
   _ = recipes.adjust("sand", 7)
-  expect recipes.add_stock(recipes.shortfall(beach)) == Report { now_possible: [beach] }
+  expect recipes.add_stock(recipes.shortfall(beach)) == unplanned_report([beach], [])
 }
 
 test "the scarcest item limits how many times an entry can be made" {

@@ -162,6 +162,8 @@ fn Supply.set_level<Item: Key + Ordered + Copy + Owned, V: Owned>(
     one_item_changes(catalog.key_of(id), old @levels, @levels, item)
   }
 
+  // In a large map, each of these reads misses the cache. Made together, their waits overlap.
+  were_short = crossed.map(id => @standings.items_short[id])
   for at, id in crossed {
     invariant @standings.items_short.size == catalog.ids.positions.size
       and @standings.near_limit == old @standings.near_limit
@@ -192,7 +194,7 @@ fn Supply.set_level<Item: Key + Ordered + Copy + Owned, V: Owned>(
         )
     }
 
-    was_short = @standings.items_short[id]
+    was_short = were_short[at]
     short = if is_rise { was_short - 1 } else { was_short + 1 }
     @standings.set(id, short)
     if short == 0 { moves.gained.push(catalog.key_of(id)) }

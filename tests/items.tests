@@ -22,9 +22,9 @@ fn expect_kit_works<Item: Key + Ordered + Copy + Owned>(first: Item, second: Ite
   lacks = Bag.of([(second, 2)])
   expect kits.near_misses() == [NearMiss { needs: kit, lacks }]
   expect kits.take_stock(kit) fails :negative(second)
-  expect kits.add_stock(lacks) == Report { now_possible: [kit] }
+  expect kits.add_stock(lacks) == Report { now_possible: [kit], now_extra: [kit] }
   expect kits.possible() == [kit] and kits.times(kit) == :up_to(1)
-  expect kits.take_stock(kit) == Report { now_impossible: [kit] }
+  expect kits.take_stock(kit) == Report { now_impossible: [kit], no_longer_extra: [kit] }
   expect kits.stock() == Bag.of([(first, 5), (third, 1)])
 }
 

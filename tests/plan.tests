@@ -1,6 +1,6 @@
 // Plans a small kitchen's meals, as an importer would.
 
-import ingredients { Bag, IngredientMap, PlanError }
+import ingredients { Bag, IngredientMap, PlanError, Report }
 
 type Kitchen = IngredientMap<Text, Text>
 
@@ -32,8 +32,51 @@ fn kitchen() -> Kitchen {
 
 fn kitchen_with_menu() -> Kitchen {
   var map = kitchen()
-  map.change_plan(menu())
+  _ = map.change_plan(menu())
   map
+}
+
+fn sorted(report: Report<Text>) -> Report<Text> {
+  Report {
+    now_possible: report.now_possible.sorted(),
+    now_impossible: report.now_impossible.sorted(),
+    now_extra: report.now_extra.sorted(),
+    no_longer_extra: report.no_longer_extra.sorted(),
+  }
+}
+
+test "a plan takes from the spare stock, and leaves what's possible alone" {
+  var map = kitchen()
+  expect map.extras().sorted() == [toast(), omelet(), pancakes()]
+  expect map.shopping_list().is_empty()
+
+  expect sorted(map.change_plan(menu())) == Report { no_longer_extra: [omelet(), pancakes()] }
+  expect map.demand("egg") == 7 and map.shopping_list() == bag([("egg", 1)])
+  expect map.spare("bread") == 4 and map.spare("butter") == 20
+  expect map.spare("flour") == 500 and map.spare("egg") == 0
+  expect map.spare_times(toast()) == :up_to(2)
+  expect map.possible().sorted() == [toast(), omelet(), pancakes()]
+  expect map.times(pancakes()) == :up_to(3)
+}
+
+test "a stock change moves the extras and the shopping list, and the plan never blocks it" {
+  var map = kitchen_with_menu()
+  expect map.add_stock(map.shopping_list()) == Report {}
+  expect map.shopping_list().is_empty()
+  expect map.adjust("egg", 2) == Report { now_extra: [pancakes()] }
+  expect sorted(map.adjust("butter", -25))
+    == Report { now_impossible: [toast(), omelet()], no_longer_extra: [toast()] }
+  expect map.shopping_list() == bag([("butter", 5)]) and map.plan().sorted() == menu()
+}
+
+test "a batch of plan changes reports only net differences" {
+  var map = kitchen()
+  _ = map.change_plan([(pancakes(), 2)])
+  expect map.extras().sorted() == [toast(), pancakes()]
+  expect map.change_plan([(omelet(), 1), (pancakes(), -3), (pancakes(), 1)])
+    == Report { now_extra: [omelet()] }
+  expect map.plan() == [(omelet(), 1)]
+  expect map.extras().sorted() == [toast(), omelet(), pancakes()]
 }
 
 test "the demand for an item is its total over the plan, and may exceed the stock" {
@@ -64,16 +107,16 @@ test "a bad key comes before any demand, and a missing one before its own count"
 
 test "only the totals of a batch of plan changes have to be in range" {
   var map = kitchen()
-  map.change_plan([(toast(), most), (toast(), most), (toast(), -most), (toast(), 1 - most)])
+  _ = map.change_plan([(toast(), most), (toast(), most), (toast(), -most), (toast(), 1 - most)])
   expect map.plan() == [(toast(), 1)]
 
   // The eggs for both would be too many, whichever of them is changed first.
   (many_pancakes, many_omelets) = (bag([("egg", 2)]), bag([("egg", 3)]))
   map.put(many_pancakes, "plain pancakes")
   map.put(many_omelets, "plain omelet")
-  map.change_plan([(many_pancakes, most / 2)])
-  map.change_plan([(many_omelets, most / 3), (many_pancakes, -(most / 2))])
-  map.change_plan([(many_omelets, -(most / 3)), (many_pancakes, most / 2)])
+  _ = map.change_plan([(many_pancakes, most / 2)])
+  _ = map.change_plan([(many_omelets, most / 3), (many_pancakes, -(most / 2))])
+  _ = map.change_plan([(many_omelets, -(most / 3)), (many_pancakes, most / 2)])
   expect map.demand("egg") == most - 1
 }
 
@@ -82,9 +125,10 @@ test "a demand can be as large as an Int, and no larger" {
   var map = Kitchen.new()
   map.put(grain, "grain")
   map.put(beach, "beach")
-  map.change_plan([(beach, 1), (grain, 1)])
+  _ = map.change_plan([(beach, 1), (grain, 1)])
   expect map.demand("sand") == most
   expect map.change_plan([(grain, 1)]) fails :demand_too_large("sand")
+  expect sorted(map.add_stock(map.shopping_list())) == Report { now_possible: [grain, beach] }
 }
 
 test "the first item in too much demand is named, however far past the limit the others are" {
@@ -117,6 +161,7 @@ test "replacing a value keeps the planned count, and removing the entry drops it
   expect map.planned_count(pancakes()) == 2
   map.remove(pancakes())
   expect map.plan() == [(omelet(), 1)] and map.demand("egg") == 3
+  expect map.shopping_list().is_empty() and map.extras().sorted() == [toast(), omelet()]
   map.put(pancakes(), "pancakes")
-  expect map.planned_count(pancakes()) == 0
+  expect map.planned_count(pancakes()) == 0 and map.is_extra(pancakes())
 }

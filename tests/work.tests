@@ -19,6 +19,10 @@ const crowd_size = 10_000
 // What a crowd may add to a call, for searches of larger indexes.
 const search_steps = 1000
 
+// The same for a change to both items. Each one's thresholds are searched for the stock, and again
+// for the spare stock.
+const batch_search_steps = 2 * search_steps
+
 fn steps_so_far() -> Int {
   runtime.read(:test_steps) else panic("steps aren't counted here")
 }
@@ -63,10 +67,10 @@ fn Twins.new(floor: Int) -> Twins {
   Twins { small: small_map(floor), crowded: crowded_map(floor) }
 }
 
-fn Twins.expect_same_work(edit self, call: fn(edit Workshop)) {
+fn Twins.expect_same_work(edit self, call: fn(edit Workshop), allowed: Int = search_steps) {
   alone = steps_of(() => call(edit @small))
   in_crowd = steps_of(() => call(edit @crowded))
-  expect in_crowd <= alone + search_steps
+  expect in_crowd <= alone + allowed
 }
 
 // With a floor of 0, the items run out and come back. Otherwise the crowd is on both sides.
@@ -89,7 +93,7 @@ test "a batch does no work for the rest of the map, whichever way each item move
     for to in levels {
       for next in [from, to] {
         changes = [(nut, next.1 - now.1), (bolt, next.0 - now.0)]
-        twins.expect_same_work((edit map) => _ = map.apply(changes))
+        twins.expect_same_work((edit map) => _ = map.apply(changes), batch_search_steps)
         now = next
       }
     }
@@ -99,15 +103,18 @@ test "a batch does no work for the rest of the map, whichever way each item move
 test "adding or taking a bag does no work for the rest of the map" {
   var twins = Twins.new(each(floors))
   parts = Bag.of([(bolt, span), (nut, 1)])
-  twins.expect_same_work((edit map) => _ = map.add_stock(parts))
-  twins.expect_same_work((edit map) => _ = map.take_stock(parts))
+  twins.expect_same_work((edit map) => _ = map.add_stock(parts), batch_search_steps)
+  twins.expect_same_work((edit map) => _ = map.take_stock(parts), batch_search_steps)
 }
 
 test "thresholds that a batch only passes on the way aren't crossed" {
   floor = each(floors)
   var twins = Twins.new(floor)
   far = 4 * crowd_size
-  twins.expect_same_work((edit map) => _ = map.apply([(bolt, far), (nut, 1), (bolt, 1 - far)]))
+  twins.expect_same_work(
+    (edit map) => _ = map.apply([(bolt, far), (nut, 1), (bolt, 1 - far)]),
+    batch_search_steps,
+  )
   twins.expect_same_work((edit map) => _ = map.apply([(nut, -floor), (bolt, -1), (nut, floor)]))
 }
 
@@ -161,7 +168,7 @@ fn map_after_a_rush() -> Workshop {
 
 test "listing does no work for what isn't listed, even if it once was" {
   var twins = Twins { small: small_map(0), crowded: map_after_a_rush() }
-  twins.expect_same_work((edit map) => _ = map.apply([(bolt, 2), (nut, 2)]))
+  twins.expect_same_work((edit map) => _ = map.apply([(bolt, 2), (nut, 2)]), batch_search_steps)
   twins.expect_same_work((edit map) => { expect map.possible().size == 4 })
   twins.expect_same_work((edit map) => { expect map.near_misses().size == 4 })
   twins.expect_same_work((edit map) => { expect map.stock().portions().size == 2 })
