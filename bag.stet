@@ -144,19 +144,22 @@ internal fn Bag.minus(self, taken: fn(Item) -> Int) -> Bag<Item> {
   Bag { sorted: Frozen.of(left) }
 }
 
-// Returns each item with its count times `sign`.
-internal fn Bag.as_changes(self, sign: Int) -> List<(Item, Int)> {
-  require sign == 1 or sign == -1
-  claim every item: Item { total_of(result, item) == sign * @count(item) }
+// Returns each item with its count times `factor`.
+internal fn Bag.as_changes(self, factor: Int) -> List<(Item, Int)> {
+  proved require every portion in @portions() {
+    Int.min_value() <= factor * portion.count <= Int.max_value()
+  }
+
+  claim every item: Item { total_of(result, item) == factor * @count(item) }
 
   var changes = List<(Item, Int)>()
   for at, portion in @portions() {
     invariant every item: Item {
       total_of(changes, item)
-        == if @portions()[..at].any(done => done.item == item) { sign * @count(item) } else { 0 }
+        == if @portions()[..at].any(done => done.item == item) { factor * @count(item) } else { 0 }
     }
 
-    changes.push((portion.item, sign * portion.count))
+    changes.push((portion.item, factor * portion.count))
   }
 
   changes

@@ -45,6 +45,9 @@ pub data NearMiss<Item: Key + Ordered + Copy + Owned> { needs: Bag<Item>, lacks:
 // How many times the stock is enough for. Only an empty bag can be made without limit.
 pub type Times = up_to(Int) | unlimited
 
+// Why a planned entry couldn't be made.
+pub type MakeError<Item> = no_entry | negative_times | more_than_planned | short_of(Item)
+
 // Returns a map with no entries and no stock. An entry will be a near miss if it's short of at most
 // `near_limit` different items, however many of each it lacks.
 pub fn IngredientMap.new(near_limit: Size = 1) -> IngredientMap<Item, V> {
@@ -323,6 +326,27 @@ pub fn IngredientMap.change_plan(edit self, changes: [(Bag<Item>, Int)]) -> Repo
 // Returns the least that the stock would have to gain to be enough for the whole plan.
 pub fn IngredientMap.shopping_list(self) -> Bag<Item> { @balance.to_buy.to_bag() }
 
+// Makes a planned entry some number of times. It takes that many of its key from the stock and
+// lowers its planned count, as one change. Other planned entries never block it.
+//
+// It fails, and changes nothing, for the first of these that applies: the key is no entry, `times`
+// is negative or more than is planned, or the stock is short. That names the first such item.
+pub fn IngredientMap.make(edit self, needs: Bag<Item>, times: Int) -> Report<Item>
+    fails MakeError<Item> {
+  if not @has(needs) { fail :no_entry }
+  if times < 0 { fail :negative_times }
+  if times > @planned_count(needs) { fail :more_than_planned }
+  levels = @on_hand.levels.after(needs.as_changes(-times)) catch error {
+    :negative(item) = error else never
+    fail :short_of(item)
+  }
+
+  // The stock and the demand fall by as much as each other, so the balance stays as it is.
+  _ = @plan.change([(needs, -times)], @catalog) catch _ { never }
+  moves = @on_hand.move_to(levels, @catalog)
+  Report { now_possible: moves.gained, now_impossible: moves.lost }
+}
+
 // Extras
 
 // Returns how much of an item is in stock beyond what the plan needs.
@@ -342,6 +366,17 @@ pub fn IngredientMap.is_extra(self, needs: Bag<Item>) -> Bool {
 // Like `times`, for the spare stock.
 pub fn IngredientMap.spare_times(self, needs: Bag<Item>) -> Times {
   times_over(@balance.spare.levels, needs)
+}
+
+pub MakeError<Item: Shown> is Shown {
+  fn text(self) -> Text {
+    match self {
+      :no_entry => "there's no such entry"
+      :negative_times => "an entry can't be made a negative number of times"
+      :more_than_planned => "that's more than is planned"
+      :short_of(item) => "there isn't enough {item} in stock"
+    }
+  }
 }
 
 // The claims above are written in these terms, which are never compiled.

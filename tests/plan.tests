@@ -1,6 +1,6 @@
 // Plans a small kitchen's meals, as an importer would.
 
-import ingredients { Bag, IngredientMap, PlanError, Report }
+import ingredients { Bag, IngredientMap, MakeError, PlanError, Report }
 
 type Kitchen = IngredientMap<Text, Text>
 
@@ -164,4 +164,45 @@ test "replacing a value keeps the planned count, and removing the entry drops it
   expect map.shopping_list().is_empty() and map.extras().sorted() == [toast(), omelet()]
   map.put(pancakes(), "pancakes")
   expect map.planned_count(pancakes()) == 0 and map.is_extra(pancakes())
+}
+
+test "making a planned entry takes its key from the stock, and leaves the shopping list alone" {
+  var map = kitchen_with_menu()
+  expect map.make(pancakes(), 2) == Report { now_impossible: [omelet()] }
+  expect map.stock() == bag([("bread", 4), ("butter", 30), ("egg", 2), ("flour", 500)])
+  expect map.plan() == [(omelet(), 1)] and map.shopping_list() == bag([("egg", 1)])
+  expect map.make(omelet(), 1) fails :short_of("egg")
+  expect map.make(omelet(), 2) fails :more_than_planned
+  expect map.make(toast(), 1) fails :more_than_planned
+}
+
+test "making is refused for the first reason that applies, and then changes nothing" {
+  var map = kitchen_with_menu()
+  _ = map.apply([("egg", -6), ("flour", -600)])
+  expect map.make(jam(), each(-1, 0, 1)) fails :no_entry
+  expect map.make(pancakes(), each(-1, Int.min_value())) fails :negative_times
+  expect map.make(pancakes(), each(3, most)) fails :more_than_planned
+  expect map.make(pancakes(), 2) fails :short_of("egg")
+  expect map.make(pancakes(), 0) == Report {} and map.make(toast(), 0) == Report {}
+  expect map.plan().sorted() == menu()
+  expect map.stock() == bag([("bread", 4), ("butter", 30), ("flour", 400)])
+}
+
+test "an entry that needs nothing can be planned and made as many times as an Int holds" {
+  nothing = Bag<Text>.empty()
+  var map = kitchen()
+  map.put(nothing, "fasting")
+  expect map.change_plan([(nothing, most)]) == Report {}
+  expect map.shopping_list().is_empty() and map.is_extra(nothing)
+  expect map.spare_times(nothing) == :unlimited
+  expect map.change_plan([(nothing, 1)]) fails :count_too_large(nothing)
+  expect map.make(nothing, most) == Report {}
+  expect map.stock() == kitchen().stock() and map.plan().is_empty()
+}
+
+test "errors from making print for people" {
+  expect "{MakeError<Text>.no_entry}" == "there's no such entry"
+  expect "{MakeError<Text>.negative_times}" == "an entry can't be made a negative number of times"
+  expect "{MakeError<Text>.more_than_planned}" == "that's more than is planned"
+  expect "{MakeError<Text>.short_of("egg")}" == "there isn't enough egg in stock"
 }
