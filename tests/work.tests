@@ -172,6 +172,7 @@ test "listing does no work for what isn't listed, even if it once was" {
   twins.expect_same_work((edit map) => { expect map.possible().size == 4 })
   twins.expect_same_work((edit map) => { expect map.near_misses().size == 4 })
   twins.expect_same_work((edit map) => { expect map.stock().portions().size == 2 })
+  twins.expect_same_work((edit map) => { expect map.extras().size == 4 })
 }
 
 test "listing the possible entries does no work for the near misses or the stock" {
@@ -197,7 +198,7 @@ test "listing the near misses does no work for the possible entries or the stock
 }
 
 // Returns the steps that each list takes for each thing in it, when they all have at least `count`.
-fn steps_for_each_listed(count: Int) -> [Int; 4] {
+fn steps_for_each_listed(count: Int) -> [Int; 7] {
   var map = Workshop.new()
   for n in 0..count {
     map.put(Bag.of([(n, 1)]), n)
@@ -205,17 +206,22 @@ fn steps_for_each_listed(count: Int) -> [Int; 4] {
     _ = map.adjust(n, 1)
   }
 
+  extras = steps_of(() => { expect map.extras().size == count }) / count
+  _ = map.change_plan(List.filled_by(count, n => (Bag.of([(n, 2)]), 1)))
   [
     steps_of(() => { expect map.possible().size == count }) / count,
     steps_of(() => { expect map.near_misses().size == count }) / count,
     steps_of(() => { expect map.keys().size == 2 * count }) / (2 * count),
     steps_of(() => { expect map.stock().portions().size == count }) / count,
+    extras,
+    steps_of(() => { expect map.plan().size == count }) / count,
+    steps_of(() => { expect map.shopping_list().portions().size == count }) / count,
   ]
 }
 
 test "the work for each thing that's listed doesn't grow with the length of the list" {
   (short, long) = (steps_for_each_listed(128), steps_for_each_listed(8192))
-  for i in 0..4 { expect long[i] <= short[i] * 3 / 2 }
+  for i in 0..7 { expect long[i] <= short[i] * 3 / 2 }
 }
 
 test "a call about one key does no work for the rest of the map" {
@@ -252,7 +258,10 @@ type Call =
   | remove(Pick)
   | look_up(Pick)
   | make(Pick)
+  | plan(Pick)
+  | make_planned(Pick)
   | put_other(Pick)
+  | plan_other(Pick)
   | remove_other(Pick)
 
 // How many items make a key long. A look at each costs more than `search_steps`.
@@ -268,12 +277,24 @@ fn short_key(pick: Pick) -> Bag<Int> { Bag.of([(bolt, 1 + pick), (nut, 1)]) }
 fn look_up(map: Workshop, needs: Bag<Int>) {
   _ = (map.has(needs), map.get(needs), map.is_possible(needs))
   _ = (map.times(needs), map.shortfall(needs))
+  _ = (map.planned_count(needs), map.is_extra(needs), map.spare_times(needs))
 }
 
 fn buy_and_make(edit map: Workshop, needs: Bag<Int>) {
   _ = map.add_stock(needs)
   _ = (map.possible(), map.keys())
   _ = map.take_stock(needs)
+}
+
+fn plan_if_there(edit map: Workshop, needs: Bag<Int>) {
+  if map.has(needs) { _ = map.change_plan([(needs, 1)]) }
+}
+
+fn buy_and_make_planned(edit map: Workshop, needs: Bag<Int>) {
+  if map.planned_count(needs) == 0 { return }
+  _ = map.add_stock(needs)
+  _ = (map.plan(), map.extras())
+  _ = map.make(needs, 1)
 }
 
 // The twins get the same entries in the same order, but the other keys are long in only one.
@@ -287,6 +308,13 @@ test "no call does work for the items of a key that it wasn't given" (calls: Lis
       :remove(pick) => twins.expect_same_work((edit map) => _ = map.remove(short_key(pick)))
       :look_up(pick) => twins.expect_same_work((edit map) => look_up(map, short_key(pick)))
       :make(pick) => twins.expect_same_work((edit map) => buy_and_make(edit map, short_key(pick)))
+      :plan(pick) => twins.expect_same_work((edit map) => plan_if_there(edit map, short_key(pick)))
+      :make_planned(pick) =>
+        twins.expect_same_work((edit map) => buy_and_make_planned(edit map, short_key(pick)))
+      :plan_other(pick) => {
+        plan_if_there(edit twins.small, short_others[pick])
+        plan_if_there(edit twins.crowded, long_others[pick])
+      }
       :put_other(pick) => {
         twins.small.put(short_others[pick], 0)
         twins.crowded.put(long_others[pick], 0)
@@ -307,4 +335,108 @@ test "putting and removing an entry does no work for the rest of the map" {
   twins.expect_same_work((edit map) => { expect map.remove(needs) == 1 })
   twins.expect_same_work((edit map) => { expect map.remove(needs) is none })
   twins.expect_same_work((edit map) => { expect map.put(needs, 2) is none })
+}
+
+// Returns a small map and a crowded one, with `stock` bolts and these entries too.
+fn twins_with(floor: Int, stock: Int, keys: [Bag<Int>]) -> Twins {
+  var twins = Twins.new(floor)
+  _ = twins.small.adjust(bolt, stock - floor)
+  _ = twins.crowded.adjust(bolt, stock - floor)
+  for needs in keys {
+    twins.small.put(needs, 0)
+    twins.crowded.put(needs, 0)
+  }
+
+  twins
+}
+
+fn Twins.change_plan(edit self, changes: [(Bag<Int>, Int)]) {
+  _ = @small.change_plan(changes)
+  _ = @crowded.change_plan(changes)
+}
+
+test "planning, making and removing an entry do no work for the rest of the map" {
+  floor = each(floors)
+  pin = Bag.of([(bolt, 1)])
+  var twins = twins_with(floor, floor + span, [pin])
+  for amount in [0, 1, 2, -span, span] {
+    twins.expect_same_work((edit map) => _ = map.change_plan([(pin, amount)]))
+  }
+
+  twins.expect_same_work((edit map) => _ = map.make(pin, 1))
+  twins.expect_same_work((edit map) => { expect map.remove(pin) == 0 })
+}
+
+test "thresholds that the spare stock would only pass on the way aren't crossed" {
+  (floor, far) = (2 * crowd_size, 4 * crowd_size)
+  (crate, pallet) = (Bag.of([(bolt, far)]), Bag.of([(bolt, far + 1)]))
+
+  // The spare stock stays in the span, with the crowd on both sides, and the stock is above it all.
+  var twins = twins_with(floor, floor + span + 2 * far, [crate, pallet])
+  twins.change_plan([(crate, 2)])
+  twins.expect_same_work((edit map) => _ = map.change_plan([(crate, -2), (pallet, 2)]))
+  twins.expect_same_work((edit map) => _ = map.change_plan([(crate, 2), (pallet, -2)]))
+  twins.expect_same_work((edit map) => _ = map.change_plan([(pallet, 1), (pallet, -1)]))
+  twins.expect_same_work((edit map) => _ = map.adjust(bolt, -1))
+  twins.expect_same_work((edit map) => _ = map.make(crate, 1))
+  twins.expect_same_work((edit map) => {
+    expect map.change_plan([(crate, 1), (pallet, -1)]) fails :count_negative(pallet)
+  })
+}
+
+test "no threshold is crossed by a spare stock that stays at zero" {
+  (floor, far) = (2 * crowd_size, 4 * crowd_size)
+  crate = Bag.of([(bolt, far)])
+  var twins = twins_with(floor, 2 * far, [crate])
+  twins.change_plan([(crate, 4)])
+  twins.expect_same_work((edit map) => _ = map.adjust(bolt, far))
+  twins.expect_same_work((edit map) => _ = map.change_plan([(crate, -1)]))
+  twins.expect_same_work((edit map) => _ = map.adjust(bolt, -far))
+}
+
+// Returns two small maps, one of which also has a crowd of planned entries. Each of those is
+// possible, but isn't an extra, and its item was once on the shopping list.
+fn twins_with_a_planned_crowd() -> Twins {
+  var twins = Twins { small: small_map(0), crowded: small_map(0) }
+  for n in 0..crowd_size {
+    needs = Bag.of([(2 + n, 1)])
+    twins.crowded.put(needs, n)
+    _ = twins.crowded.change_plan([(needs, 1)])
+  }
+
+  expect twins.crowded.add_stock(twins.crowded.shopping_list()).now_possible.size == crowd_size
+  twins
+}
+
+test "a change does no work for the rest of the plan, and nor do the shopping list or the extras" {
+  var twins = twins_with_a_planned_crowd()
+  kit = Bag.of([(bolt, 1), (nut, 1)])
+  twins.expect_same_work((edit map) => _ = map.change_plan([(kit, 2)]))
+  twins.expect_same_work((edit map) => { expect map.shopping_list().count(bolt) == 2 })
+  twins.expect_same_work((edit map) => _ = map.apply([(bolt, span), (nut, span)]))
+  twins.expect_same_work((edit map) => { expect map.extras() == [kit] })
+  twins.expect_same_work((edit map) => _ = map.make(kit, 1))
+  twins.expect_same_work((edit map) => _ = map.remove(kit))
+}
+
+test "listing the plan does no work for entries that aren't planned, even if they once were" {
+  var twins = twins_with_a_planned_crowd()
+  for (needs, count) in twins.crowded.plan() { _ = twins.crowded.make(needs, count) }
+  twins.change_plan([(Bag.of([(bolt, 1), (nut, 1)]), 1)])
+  twins.expect_same_work((edit map) => { expect map.plan().size == 1 })
+}
+
+// Returns the steps for each entry that it takes to plan `count` of them in one batch.
+fn steps_for_each_planned(count: Int) -> Int {
+  var map = Workshop.new()
+  changes = List.filled_by(count, n => (Bag.of([(bolt, 1), (nut + n, 1)]), 1))
+  for (needs, _) in changes { map.put(needs, 0) }
+  _ = map.apply(List.filled_by(count + 1, item => (item, 1)))
+  steps_of(() => {
+    expect map.change_plan(changes).no_longer_extra.size == count
+  }) / count
+}
+
+test "the work for each entry of a batch doesn't grow with how many are planned" {
+  expect steps_for_each_planned(8192) <= steps_for_each_planned(128) * 3 / 2
 }
