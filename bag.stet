@@ -177,6 +177,11 @@ pub fn totals<Item: Key + Ordered + Copy + Owned>(pairs: [(Item, Int)]) -> List<
     total_of(pairs, item) == 0 or any sum in result { sum.0 == item }
   }
 
+  // The items are just those that are named, even if their total is zero.
+  claim every item: Item {
+    (any pair in pairs { pair.0 == item }) == any sum in result { sum.0 == item }
+  }
+
   var sums = List<(Item, i128)>()
   proof can_be_sorted(pairs, pair => pair.0)
   var in_order = copy pairs
@@ -198,6 +203,14 @@ pub fn totals<Item: Key + Ordered + Copy + Owned>(pairs: [(Item, Int)]) -> List<
     invariant every sum in sums { sum.1 == total_of(in_order[..at], sum.0) }
     invariant every other: Item {
       total_of(in_order[..at], other) == 0 or any sum in sums { sum.0 == other }
+    }
+
+    invariant every i in 0..at {
+      any sum in sums { sum.0 == in_order[i].0 }
+    }
+
+    invariant every sum in sums {
+      any i in 0..at { sum.0 == in_order[i].0 }
     }
 
     (item, amount) = pair
@@ -246,6 +259,17 @@ proof fn order_is_strict<Item: Key + Ordered + Copy + Owned>(a: Item, b: Item, c
   claim if a < b { a != b }
   claim if b <= c and b != c { b < c }
   claim if a < b and b < c { a < c and a != c }
+}
+
+// Whatever comes before the least of some items comes before them all.
+pub proof fn is_before_all<Item: Key + Ordered + Copy + Owned>(least: Item, items: [Item]) {
+  require every other in items { not (other < least) }
+
+  claim every item: Item {
+    if item < least {
+      every other in items { item < other and item != other }
+    }
+  }
 }
 
 pub Bag<Item: Key + Ordered + Copy + Owned + Shown> is Shown {

@@ -35,7 +35,11 @@ pub fn Catalog.id_of(self, needs: Bag<Item>) -> Id? {
   @ids.by_position[try @entries.position(needs)]
 }
 
-pub fn Catalog.key_of(self, id: Id) -> read Bag<Item> { @entries.key_at(@ids.positions[id]) }
+pub fn Catalog.key_of(self, id: Id) -> read Bag<Item> {
+  proved require @ids.has(id)
+
+  @entries.key_at(@ids.positions[id])
+}
 
 // Returns the key of each entry on one of the live lists.
 pub fn Catalog.keys_of(self, listed: Set<Id>) -> List<Bag<Item>> {

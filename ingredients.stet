@@ -6,7 +6,7 @@ pub module
 import ./bag { total_of }
 import ./balance { Balance }
 import ./catalog { Catalog, are_distinct }
-import ./plan { Plan }
+import ./plan { Plan, total_demand }
 import ./supply { Supply, count_short }
 import ./tally { Tally, is_first_fault }
 
@@ -25,7 +25,7 @@ pub type IngredientMap<Item: Key + Ordered + Copy + Owned, V: Owned> {
   balance: Balance<Item>,
 }
   claim @on_hand.is_up_to_date(@catalog) and @balance.spare.is_up_to_date(@catalog)
-  claim @balance.is_of(@on_hand.levels, @plan.demands)
+  claim every item: Item { @balance.is_right_for(item, @on_hand.levels, @plan.demands) }
   // Only entries are planned.
   claim every needs: Bag<Item> {
     @plan.planned.count(needs) == 0 or @catalog.entries.has(needs)
@@ -53,6 +53,7 @@ pub type MakeError<Item> = no_entry | negative_times | more_than_planned | short
 pub fn IngredientMap.new(near_limit: Size = 1) -> IngredientMap<Item, V> {
   claim result.size() == 0 and result.near_limit() == near_limit
   claim every item: Item { result.in_stock(item) == 0 }
+  claim every needs: Bag<Item> { result.planned_count(needs) == 0 }
 
   IngredientMap {
     catalog: Catalog.new(),
@@ -93,7 +94,7 @@ pub fn IngredientMap.keys(self) -> List<Bag<Item>> {
 // Stores a value under what it needs. Returns the value that it replaces, if the key had one.
 pub fn IngredientMap.put(edit self, needs: Bag<Item>, take value: V) -> ignorable V? {
   claim identical(result, (old self).get(needs)) and identical(@get(needs), some(old value))
-  claim @keeps_all_but(needs, old self)
+  claim @keeps_all_but(needs, old self) and @has_same_plan(old self)
 
   match @catalog.put(needs, value) {
     :added(id) => {
@@ -110,9 +111,13 @@ pub fn IngredientMap.put(edit self, needs: Bag<Item>, take value: V) -> ignorabl
 pub fn IngredientMap.remove(edit self, needs: Bag<Item>) -> ignorable V? {
   claim identical(result, (old self).get(needs)) and not @has(needs)
   claim @keeps_all_but(needs, old self)
+  claim every other: Bag<Item> {
+    @planned_count(other) == if other == needs { 0 } else { (old self).planned_count(other) }
+  }
 
   planned = @planned_count(needs)
   if planned > 0 {
+    proof plan.is_part_of_demand(@plan, needs, planned)
     _ = @change_plan([(needs, -planned)]) catch _ { never }
   }
 
@@ -157,6 +162,8 @@ pub fn IngredientMap.apply(edit self, changes: [(Item, Int)]) -> Report<Item>
 
   claim if succeeds { result.is_net_difference(old self, self) }
   claim @has_same_entries(old self)
+  claim if succeeds { result.is_net_difference_in_extras(old self, self) }
+  claim @has_same_plan(old self)
 
   levels = @on_hand.levels.after(changes)
   moves = @on_hand.move_to(levels, @catalog)
@@ -185,6 +192,9 @@ pub fn IngredientMap.adjust(edit self, item: read Item, amount: Int) -> Report<I
     identical(self, old self)
   }
 
+  claim if succeeds { result.is_net_difference_in_extras(old self, self) }
+  claim @has_same_plan(old self)
+
   @apply([(item, amount)])
 }
 
@@ -206,6 +216,9 @@ pub fn IngredientMap.add_stock(edit self, items: Bag<Item>) -> Report<Item> fail
     identical(self, old self)
   }
 
+  claim if succeeds { result.is_net_difference_in_extras(old self, self) }
+  claim @has_same_plan(old self)
+
   @apply(items.as_changes(1))
 }
 
@@ -224,6 +237,9 @@ pub fn IngredientMap.take_stock(edit self, items: Bag<Item>) -> Report<Item>
   } else {
     identical(self, old self)
   }
+
+  claim if succeeds { result.is_net_difference_in_extras(old self, self) }
+  claim @has_same_plan(old self)
 
   @apply(items.as_changes(-1))
 }
@@ -301,14 +317,31 @@ pub fn IngredientMap.near_misses(self) -> List<NearMiss<Item>> {
 
 // Returns each planned entry's key with its planned count, in no particular order.
 pub fn IngredientMap.plan(self) -> List<(Bag<Item>, Int)> {
+  claim every planned in result { 0 < planned.1 == @planned_count(planned.0) }
+  claim every needs: Bag<Item> {
+    @planned_count(needs) == 0 or any planned in result { planned.0 == needs }
+  }
+
+  claim are_distinct(result.map(planned => planned.0))
+
   @plan.planned.counts.map((needs, count) => (needs, Int(count)))
 }
 
 // Returns how many times an entry is planned, which is zero if there's no such entry.
-pub fn IngredientMap.planned_count(self, needs: Bag<Item>) -> Int { @plan.planned.count(needs) }
+pub fn IngredientMap.planned_count(self, needs: Bag<Item>) -> Int {
+  claim result >= 0 and (result == 0 or @has(needs))
+
+  @plan.planned.count(needs)
+}
 
 // Returns how much of an item the whole plan needs.
-pub fn IngredientMap.demand(self, item: read Item) -> Int { @plan.demands.count(item) }
+pub fn IngredientMap.demand(self, item: read Item) -> Int {
+  claim result == total_demand(@plan.planned, item)
+  claim if every needs: Bag<Item> { @planned_count(needs) == 0 } { result == 0 }
+
+  prove every needs, _ in @plan.planned.counts { @planned_count(needs) > 0 }
+  @plan.demands.count(item)
+}
 
 // Makes a batch of changes to the plan as one. Each adds an amount to an entry's planned count, and
 // only a key's total matters. The plan may need more than there is in stock.
@@ -318,13 +351,32 @@ pub fn IngredientMap.demand(self, item: read Item) -> Int { @plan.demands.count(
 // it fails if a demand would be more than an Int holds, and names the first such item.
 pub fn IngredientMap.change_plan(edit self, changes: [(Bag<Item>, Int)]) -> Report<Item>
     fails PlanError<Item> {
+  claim fails == not (old @plan).accepts(changes, @catalog)
+  claim if fails error { (old @plan).is_first_refusal(error, changes, @catalog) }
+  claim if fails { identical(self, old self) }
+  claim if succeeds {
+    every needs: Bag<Item> {
+      @planned_count(needs) == (old self).planned_count(needs) + total_of(changes, needs)
+    }
+  }
+
+  claim if succeeds { result.is_net_difference(old self, self) }
+  claim if succeeds { result.is_net_difference_in_extras(old self, self) }
+  claim @has_same_entries(old self) and identical(@on_hand, old @on_hand)
+
   items = @plan.change(changes, @catalog)
   extras = @balance.update(items, @on_hand.levels, @plan.demands, @catalog)
   Report { now_extra: extras.gained, no_longer_extra: extras.lost }
 }
 
 // Returns the least that the stock would have to gain to be enough for the whole plan.
-pub fn IngredientMap.shopping_list(self) -> Bag<Item> { @balance.to_buy.to_bag() }
+pub fn IngredientMap.shopping_list(self) -> Bag<Item> {
+  claim every item: Item {
+    result.count(item) == max(@demand(item) - @in_stock(item), 0)
+  }
+
+  @balance.to_buy.to_bag()
+}
 
 // Makes a planned entry some number of times. It takes that many of its key from the stock and
 // lowers its planned count, as one change. Other planned entries never block it.
@@ -333,9 +385,51 @@ pub fn IngredientMap.shopping_list(self) -> Bag<Item> { @balance.to_buy.to_bag()
 // is negative or more than is planned, or the stock is short. That names the first such item.
 pub fn IngredientMap.make(edit self, needs: Bag<Item>, times: Int) -> Report<Item>
     fails MakeError<Item> {
+  spec is_planned = (old self).has(needs) and 0 <= times <= (old self).planned_count(needs)
+
+  claim succeeds
+    == (is_planned and every item: Item { times * needs.count(item) <= (old self).in_stock(item) })
+
+  claim if fails error {
+    match error {
+      :no_entry => not @has(needs)
+      :negative_times => @has(needs) and times < 0
+      :more_than_planned => @has(needs) and times > @planned_count(needs)
+      :short_of(named) => is_planned
+        and times * needs.count(named) > @in_stock(named)
+        and every item: Item {
+          if item < named { times * needs.count(item) <= @in_stock(item) }
+        }
+    }
+  }
+
+  claim if fails { identical(self, old self) }
+  claim if succeeds {
+    every item: Item {
+      @in_stock(item) == (old self).in_stock(item) - times * needs.count(item)
+    }
+  }
+
+  claim if succeeds {
+    every other: Bag<Item> {
+      @planned_count(other)
+        == (old self).planned_count(other) - if other == needs { times } else { 0 }
+    }
+  }
+
+  claim if succeeds { result.is_net_difference(old self, self) }
+  claim if succeeds { result.is_net_difference_in_extras(old self, self) }
+  claim @has_same_entries(old self) and identical(@balance, old @balance)
+
   if not @has(needs) { fail :no_entry }
   if times < 0 { fail :negative_times }
   if times > @planned_count(needs) { fail :more_than_planned }
+  proof plan.is_part_of_demand(@plan, needs, times)
+  prove every portion in needs.portions() {
+    0 <= needs.count(portion.item) * times <= Int.max_value()
+  }
+
+  prove every portion in needs.portions() { 0 <= portion.count * times <= Int.max_value() }
   levels = @on_hand.levels.after(needs.as_changes(-times)) catch error {
     :negative(item) = error else never
     fail :short_of(item)
@@ -350,21 +444,37 @@ pub fn IngredientMap.make(edit self, needs: Bag<Item>, times: Int) -> Report<Ite
 // Extras
 
 // Returns how much of an item is in stock beyond what the plan needs.
-pub fn IngredientMap.spare(self, item: read Item) -> Int { @balance.spare.levels.count(item) }
+pub fn IngredientMap.spare(self, item: read Item) -> Int {
+  claim result == max(@in_stock(item) - @demand(item), 0)
+
+  @balance.spare.levels.count(item)
+}
 
 // Returns the keys of the entries that the spare stock covers, planned or not, in no particular
 // order. Each is judged alone.
 pub fn IngredientMap.extras(self) -> List<Bag<Item>> {
+  claim every needs: Bag<Item> { result.has(needs) == (@has(needs) and @spare_covers(needs)) }
+  claim are_distinct(result)
+
   @catalog.keys_of(@balance.spare.standings.possible)
 }
 
 // Returns true if there's an entry with this key, and the spare stock covers it.
 pub fn IngredientMap.is_extra(self, needs: Bag<Item>) -> Bool {
+  claim result == (@has(needs) and @spare_covers(needs))
+
   @balance.spare.covers_entry(needs, @catalog)
 }
 
 // Like `times`, for the spare stock.
 pub fn IngredientMap.spare_times(self, needs: Bag<Item>) -> Times {
+  claim (result is :unlimited) == needs.portions().is_empty()
+  claim if result is :up_to(times) {
+    times >= 0
+      and (every portion in needs.portions() { times * portion.count <= @spare(portion.item) })
+      and any portion in needs.portions() { (times + 1) * portion.count > @spare(portion.item) }
+  }
+
   times_over(@balance.spare.levels, needs)
 }
 
@@ -384,6 +494,11 @@ pub MakeError<Item: Shown> is Shown {
 // Whether the stock has at least as much of every item as the bag does.
 pub spec fn IngredientMap.covers(self, needs: Bag<Item>) -> Bool {
   every portion in needs.portions() { @in_stock(portion.item) >= portion.count }
+}
+
+// The same for the spare stock.
+pub spec fn IngredientMap.spare_covers(self, needs: Bag<Item>) -> Bool {
+  every portion in needs.portions() { @spare(portion.item) >= portion.count }
 }
 
 // Whether `lacks` has just as much of each item as the stock is short of.
@@ -410,6 +525,30 @@ pub spec fn Report.is_net_difference<Item: Key + Ordered + Copy + Owned, V: Owne
     and every needs: Bag<Item> {
       @now_impossible.count_of(needs) == Int(before.gained(needs, after))
     }
+}
+
+// Whether this map has an entry that its spare stock covers, and the other map's doesn't.
+spec fn IngredientMap.gained_extra(self, needs: Bag<Item>, other: IngredientMap<Item, V>) -> Bool {
+  @has(needs) and @spare_covers(needs) and not other.spare_covers(needs)
+}
+
+// Whether the report lists each entry that became or stopped being an extra once, and no other.
+pub spec fn Report.is_net_difference_in_extras<Item: Key + Ordered + Copy + Owned, V: Owned>(
+  self,
+  before: IngredientMap<Item, V>,
+  after: IngredientMap<Item, V>,
+) -> Bool {
+  (every needs: Bag<Item> {
+    @now_extra.count_of(needs) == Int(after.gained_extra(needs, before))
+  })
+    and every needs: Bag<Item> {
+      @no_longer_extra.count_of(needs) == Int(before.gained_extra(needs, after))
+    }
+}
+
+// Whether the planned counts and the demands are as they were before.
+spec fn IngredientMap.has_same_plan(self, before: IngredientMap<Item, V>) -> Bool {
+  identical(@plan, before.plan)
 }
 
 // Whether the entries and the limit are as they were before.

@@ -106,6 +106,90 @@ pub fn make_once<Item: Key + Ordered + Copy + Owned>(
   _ = map.take_stock(needs)
 }
 
+// Adding the shopping list is never refused, and leaves nothing to buy. Nothing less would: an
+// addition empties the list exactly when it has at least that list in it.
+pub fn shop<Item: Key + Ordered + Copy + Owned>(
+  edit map: IngredientMap<Item, Int>,
+  added: Bag<Item>,
+) {
+  claim if added == (old map).shopping_list() { succeeds }
+  claim if succeeds {
+    map.shopping_list().is_empty()
+      == every item: Item { added.count(item) >= (old map).shopping_list().count(item) }
+  }
+
+  _ = map.add_stock(added)
+}
+
+// However the whole plan is split up and put in order, it can all be made exactly when there's
+// nothing to buy.
+pub fn make_whole_plan<Item: Key + Ordered + Copy + Owned>(
+  edit map: IngredientMap<Item, Int>,
+  turns: [(Bag<Item>, Int)],
+) {
+  spec is_whole_plan = (every turn in turns { (old map).has(turn.0) and turn.1 >= 0 })
+    and every needs: Bag<Item> { total_of(turns, needs) == (old map).planned_count(needs) }
+
+  claim if is_whole_plan { succeeds == (old map).shopping_list().is_empty() }
+  claim if is_whole_plan and succeeds {
+    every needs: Bag<Item> { map.planned_count(needs) == 0 }
+  }
+
+  for at, turn in turns {
+    invariant every needs: Bag<Item> { map.has(needs) == (old map).has(needs) }
+    invariant every needs: Bag<Item> {
+      map.planned_count(needs) == (old map).planned_count(needs) - total_of(turns[..at], needs)
+    }
+
+    invariant every item: Item {
+      map.in_stock(item) - map.demand(item) == (old map).in_stock(item) - (old map).demand(item)
+    }
+
+    prove if is_whole_plan { turn.1 <= map.planned_count(turn.0) }
+    _ = map.make(turn.0, turn.1)
+  }
+
+  prove if is_whole_plan {
+    every needs: Bag<Item> { map.planned_count(needs) == 0 }
+  }
+
+  prove if is_whole_plan {
+    every item: Item { map.demand(item) == 0 }
+  }
+
+  prove if is_whole_plan {
+    every item: Item { (old map).demand(item) <= (old map).in_stock(item) }
+  }
+}
+
+// Making a planned entry changes neither the shopping list nor the spare stock.
+pub fn make_planned<Item: Key + Ordered + Copy + Owned>(
+  edit map: IngredientMap<Item, Int>,
+  needs: Bag<Item>,
+  times: Int,
+) {
+  claim every item: Item {
+    map.shopping_list().count(item) == (old map).shopping_list().count(item)
+      and map.spare(item) == (old map).spare(item)
+  }
+
+  _ = map.make(needs, times)
+}
+
+// Nobody who takes an extra leaves the plan short. Nor is one kept from them: an entry that can be
+// taken without adding to the shopping list is listed.
+pub fn take_extra<Item: Key + Ordered + Copy + Owned>(
+  edit map: IngredientMap<Item, Int>,
+  needs: Bag<Item>,
+) {
+  claim (old map).extras().has(needs)
+    == (succeeds and map.has(needs) and every item: Item {
+      map.shopping_list().count(item) == (old map).shopping_list().count(item)
+    })
+
+  _ = map.take_stock(needs)
+}
+
 // `at` reads and edits the value that `get` returns, and nothing else.
 pub fn edit_in_place<Item: Key + Ordered + Copy + Owned>(
   edit map: IngredientMap<Item, Int>,
@@ -116,6 +200,7 @@ pub fn edit_in_place<Item: Key + Ordered + Copy + Owned>(
   claim (old map).get(needs) == result and map.get(needs) == value
   claim every other: Bag<Item> { other == needs or map.get(other) == (old map).get(other) }
   claim every item: Item { map.in_stock(item) == (old map).in_stock(item) }
+  claim every other: Bag<Item> { map.planned_count(other) == (old map).planned_count(other) }
 
   replace(edit map.at(needs), value)
 }
@@ -129,6 +214,7 @@ pub fn edit_if_there<Item: Key + Ordered + Copy + Owned>(
   claim map.get(needs) == if (old map).has(needs) { some(value) } else { none }
   claim every other: Bag<Item> { other == needs or map.get(other) == (old map).get(other) }
   claim every item: Item { map.in_stock(item) == (old map).in_stock(item) }
+  claim every other: Bag<Item> { map.planned_count(other) == (old map).planned_count(other) }
 
   if edit map.get(needs) is some(stored) { stored = value }
 }
@@ -155,6 +241,8 @@ fn use_map<Item: Key + Ordered + Copy + Owned>(item: Item) {
   _ = (map.size(), map.has(needs), map.keys(), map.in_stock(item), map.stock(), map.near_limit())
   _ = (map.possible(), map.is_possible(needs), map.near_misses(), map.times(needs))
   _ = (map.get(needs), map.at(needs), map.shortfall(needs))
+  _ = (map.plan(), map.planned_count(needs), map.demand(item), map.shopping_list())
+  _ = (map.spare(item), map.extras(), map.is_extra(needs), map.spare_times(needs))
   _ = edit_in_place(edit map, needs, 1)
   edit_if_there(edit map, needs, 2)
   {
@@ -164,6 +252,11 @@ fn use_map<Item: Key + Ordered + Copy + Owned>(item: Item) {
     make_listed(edit map, needs)
     make_once(edit map, needs)
     _ = (map.apply([]), map.adjust(item, 1), map.add_stock(needs), map.take_stock(needs))
+    _ = (map.change_plan([(needs, 1)]), map.make(needs, 1))
+    shop(edit map, needs)
+    make_whole_plan(edit map, [])
+    make_planned(edit map, needs, 0)
+    take_extra(edit map, needs)
   } catch _ {}
 
   map.remove(needs)

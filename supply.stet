@@ -23,10 +23,16 @@ pub fn Supply.new(near_limit: Size) -> Supply<Item> {
 
 // Judges an entry that has just been added to the catalog.
 pub fn Supply.add_entry(edit self, id: Id, needs: Bag<Item>) {
+  require 0 <= id <= @standings.items_short.size
+
   @standings.add(id, needs.portions().count(portion => @levels.count(portion.item) < portion.count))
 }
 
-pub fn Supply.remove_entry(edit self, id: Id) { @standings.remove(id) }
+pub fn Supply.remove_entry(edit self, id: Id) {
+  require 0 <= id < @standings.items_short.size
+
+  @standings.remove(id)
+}
 
 // Whether there's an entry with this key, and it's covered.
 pub fn Supply.covers_entry<Item: Key + Ordered + Copy + Owned, V: Owned>(
@@ -34,6 +40,8 @@ pub fn Supply.covers_entry<Item: Key + Ordered + Copy + Owned, V: Owned>(
   needs: Bag<Item>,
   catalog: Catalog<Item, V>,
 ) -> Bool {
+  proved require @is_up_to_date(catalog)
+
   catalog.id_of(needs) is some(id) and @standings.items_short[id] == 0
 }
 
