@@ -18,6 +18,12 @@ fn main() {
   for miss in cookbook.near_misses() {
     Console.print("{cookbook.at(miss.needs)} lacks {miss.lacks}")  // omelet lacks 10 butter
   }
+
+  _ = cookbook.change_plan([(pancakes, 3)])
+  Console.print("buy {cookbook.shopping_list()}")  // buy 2 egg
+  _ = cookbook.add_stock(cookbook.shopping_list())
+  _ = cookbook.make(pancakes, 3)
+  Console.print("{cookbook.stock()} left")  // 250 flour left
 }
 ```
 demo/ has two longer programs, one for recipes and one for letter tiles.

@@ -50,7 +50,8 @@ pub fn Catalog.keys_of(self, listed: Set<Id>) -> List<Bag<Item>> {
 
   claim are_distinct(result)
 
-  listed.map(id => @key_of(id))
+  // An importer's release can't prove what `key_of` requires from inside a closure.
+  listed.map(id => @entries.key_at(@ids.positions[id]))
 }
 
 pub fn Catalog.put(edit self, needs: Bag<Item>, take value: V) -> Stored<V> {

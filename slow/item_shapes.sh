@@ -27,6 +27,14 @@ fn works<Item: Key + Ordered + Copy + Owned>(a: Item, b: Item) -> Bool {
     and kits.stock() == Bag.of_items([a, b, a])
     and kits.possible() == [kit]
     and kits.times(kit) == :up_to(1)
+    and kits.change_plan([(kit, 2)]).no_longer_extra == [kit]
+    and kits.plan() == [(kit, 2)]
+    and kits.shopping_list() == kit
+    and kits.make(kit, 1).now_impossible == [kit]
+    and kits.add_stock(kits.shopping_list()).now_possible == [kit]
+    and kits.extras().is_empty()
+    and not kits.is_extra(kit)
+    and kits.spare_times(kit) == :up_to(0)
     and kits.take_stock(kit).now_impossible == [kit]
     and kits.remove(kit) == "kit"
 }

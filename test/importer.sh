@@ -22,7 +22,9 @@ expect_release() {
 # The example in README.md, as it's written there.
 sed -n '/^```stet$/,/^```$/p' README.md | grep -v '^```' | expect_release readme 'pancakes
 2 times
-omelet lacks 10 butter'
+omelet lacks 10 butter
+buy 2 egg
+250 flour left'
 
 # A program with items and values of its own types, and a claim of its own.
 expect_release kits '2 kits: hook, shelf

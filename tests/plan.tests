@@ -1,6 +1,6 @@
 // Plans a small kitchen's meals, as an importer would.
 
-import ingredients { Bag, IngredientMap, MakeError, PlanError, Report }
+import ingredients { Bag, CountError, IngredientMap, MakeError, PlanError, Report }
 
 type Kitchen = IngredientMap<Text, Text>
 
@@ -205,4 +205,22 @@ test "errors from making print for people" {
   expect "{MakeError<Text>.negative_times}" == "an entry can't be made a negative number of times"
   expect "{MakeError<Text>.more_than_planned}" == "that's more than is planned"
   expect "{MakeError<Text>.short_of("egg")}" == "there isn't enough egg in stock"
+}
+
+// Programs from before there were plans match on these two cases, with no `else`.
+fn item_at_fault(error: CountError<Text>) -> Text {
+  match error {
+    :negative(item) | :too_large(item) => item
+  }
+}
+
+test "a stock change still fails only with a CountError, and only because of the stock" {
+  var map = kitchen_with_menu()
+  _ = map.take_stock(map.stock())
+  _ = map.adjust("egg", -1) catch error {
+    expect item_at_fault(error) == "egg" and map.plan().sorted() == menu()
+    return
+  }
+
+  panic("the change should have been refused")
 }
