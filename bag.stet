@@ -186,6 +186,8 @@ pub fn totals<Item: Key + Ordered + Copy + Owned>(pairs: [(Item, Int)]) -> List<
   proof can_be_sorted(pairs, pair => pair.0)
   var in_order = copy pairs
   in_order.sort_with((a, b) => a.0 < b.0)
+
+  // So each item's pairs are next to each other.
   prove every j in 0..in_order.size {
     every i in 0..j { in_order[i].0 <= in_order[j].0 }
   }
@@ -209,12 +211,9 @@ pub fn totals<Item: Key + Ordered + Copy + Owned>(pairs: [(Item, Int)]) -> List<
       any sum in sums { sum.0 == in_order[i].0 }
     }
 
-    invariant every sum in sums {
-      any i in 0..at { sum.0 == in_order[i].0 }
-    }
-
     (item, amount) = pair
     if sums.size > 0 and sums[sums.size - 1].0 == item {
+      // Only the last total is this item's, since the order is strict.
       prove every i in 0..sums.size - 1 { sums[i].0 != item } by {
         order_is_strict(sums[i].0, item, item)
       }

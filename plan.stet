@@ -375,20 +375,8 @@ proof fn parts_of_demand<Item: Key + Ordered + Copy + Owned>(
   claim demand_so_far(planned, steps, item) <= total_demand(planned, item)
 
   pairs = planned.counts.entry_list().map(entry => (entry.key, Int(entry.value)))
-  prove have_distinct_keys(pairs)
   prove every needs: Bag<Item> { total_of(pairs, needs) == planned.count(needs) }
-  prove demand_of(pairs, item) == total_demand(planned, item)
   key_by_key(steps, pairs, item)
-  sum_same(
-    steps,
-    step => step.0.count(item) * planned.count(step.0),
-    step => step.0.count(item) * total_of(pairs, step.0),
-  )
-  sum_le(
-    pairs,
-    pair => if has_key(steps, pair.0) { pair.0.count(item) * pair.1 } else { 0 },
-    pair => pair.0.count(item) * pair.1,
-  )
 }
 
 // Adding up each key's amounts first doesn't change a batch's demand.
@@ -406,16 +394,6 @@ proof fn only_totals_matter<Item: Key + Ordered + Copy + Owned>(
   claim demand_of(steps, item) == demand_of(changes, item)
 
   key_by_key(steps, changes, item)
-  sum_same(
-    steps,
-    step => step.0.count(item) * step.1,
-    step => step.0.count(item) * total_of(changes, step.0),
-  )
-  sum_same(
-    changes,
-    pair => if has_key(steps, pair.0) { pair.0.count(item) * pair.1 } else { 0 },
-    pair => pair.0.count(item) * pair.1,
-  )
 }
 
 // The demand of the pairs that have one of the steps' keys can be added up one key at a time.
@@ -432,20 +410,11 @@ proof fn key_by_key<Item: Key + Ordered + Copy + Owned>(
   if pairs.last() is some(last) {
     rest = pairs[..pairs.size - 1]
     key_by_key(steps, rest, item)
-    prove every needs: Bag<Item> {
-      total_of(pairs, needs) == total_of(rest, needs) + if last.0 == needs { last.1 } else { 0 }
-    }
 
     if steps.find_where(step => step.0 == last.0) is some(at) {
       sum_differs_at(
         steps,
         at,
-        step => step.0.count(item) * total_of(pairs, step.0),
-        step => step.0.count(item) * total_of(rest, step.0),
-      )
-    } else {
-      sum_same(
-        steps,
         step => step.0.count(item) * total_of(pairs, step.0),
         step => step.0.count(item) * total_of(rest, step.0),
       )

@@ -60,7 +60,6 @@ pub fn Supply.move_to<Item: Key + Ordered + Copy + Owned, V: Owned>(
   // and one that a rise allows stays allowed, so nothing that's reported has to be taken back.
   var moves = Moves<Item> {}
   for at, level in levels {
-    invariant @is_up_to_date(catalog) and @standings.near_limit == old @standings.near_limit
     invariant moves.is_net_difference(old @levels, @levels, catalog)
     invariant every i in 0..at { @levels.count(levels[i].0) <= levels[i].1 }
     invariant every item: Item {
@@ -74,16 +73,13 @@ pub fn Supply.move_to<Item: Key + Ordered + Copy + Owned, V: Owned>(
     prove every needs: Bag<Item> {
       if @levels.covers(needs) { previous.covers(needs) }
     }
-
-    prove every needs: Bag<Item> {
-      if previous.covers(needs) { (old @levels).covers(needs) }
-    }
   }
 
   spec lowest = @levels
   for at, level in levels {
-    invariant @is_up_to_date(catalog) and @standings.near_limit == old @standings.near_limit
     invariant moves.is_net_difference(old @levels, @levels, catalog)
+
+    // The items so far have reached their levels.
     invariant every i in 0..at { @levels.count(levels[i].0) == levels[i].1 }
     invariant every item: Item {
       @levels.count(item) == lowest.count(item)
@@ -93,9 +89,6 @@ pub fn Supply.move_to<Item: Key + Ordered + Copy + Owned, V: Owned>(
 
     spec previous = @levels
     if level.1 > @levels.count(level.0) { @set_level(level.0, level.1, catalog, edit moves) }
-    prove every item: Item {
-      min(@levels.count(item), (old @levels).count(item)) <= previous.count(item)
-    }
 
     prove every needs: Bag<Item> {
       if previous.covers(needs) { @levels.covers(needs) }

@@ -50,6 +50,8 @@ pub fn Tally.after(self, changes: [(Item, Int)]) -> List<(Item, Int)> fails Coun
     }
 
     (item, total) = sum
+
+    // The earlier items were all in range, so this one is the first that can be at fault.
     prove every other: Item {
       if other < item {
         0 <= @count(other) + total_of(changes, other) <= Int.max_value()
