@@ -173,6 +173,8 @@ fn Plan.demands_after(self, steps: [(Bag<Item>, Int)]) -> List<(Item, Int)> fail
   }
 
   if too_large.min() is some(item) {
+    // An importer whose items are u8s can't be released without this step.
+    prove @demands.count(item) + demand_of(steps, item) > Int.max_value()
     proof bag.is_before_all(item, too_large)
     fail :demand_too_large(item)
   }

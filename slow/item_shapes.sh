@@ -47,6 +47,7 @@ fn try_items<Item: Key + Ordered + Copy + Owned>(shape: Str, a: Item, b: Item) {
 fn main() {
   (plain, coated) = (Part { name: "bolt", tags: [] }, Part { name: "bolt", tags: ["zinc"] })
   (one, two) = (Bag.of_items([plain]), Bag.of_items([plain, coated]))
+  try_items<u8>("byte", 1, 2)
   try_items<List<u8>>("bytes", [1], [1, 0])
   try_items<[Int; 2]>("array", [1, 2], [2, 1])
   try_items("record with a list", plain, coated)
@@ -58,4 +59,4 @@ END
 stet add "$package" kitchen/ingredients
 stet release
 out/main >printed
-printf '%s: ok\n' bytes array 'record with a list' bag nested | diff -u - printed
+printf '%s: ok\n' byte bytes array 'record with a list' bag nested | diff -u - printed
