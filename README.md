@@ -1,5 +1,5 @@
 # ingredients
-A map whose keys are counted bags, for recipes, assembly kits or words made from letter tiles. Store each entry under what it needs, and adjust a stock of items. The map keeps a live list of the entries that the stock covers and of those that fall just short, and each stock change reports what it made possible or impossible.
+A map whose keys are counted bags, for recipes, assembly kits or words made from letter tiles. Store each entry under what it needs, and adjust a stock of items. The map keeps a live list of the entries that the stock covers and of those that fall just short, and each stock change reports what it made possible or impossible. Plan several entries at once, and it also keeps a shopping list, and a list of what could be made on top of the plan.
 
 Add it to a project with `stet add PATH/TO/THIS/FOLDER kitchen/ingredients`, and then:
 
@@ -46,8 +46,8 @@ Bags can be compared, sorted and printed, and are cheap to copy. They sort by th
 | `put(needs, value)`, `remove(needs)` | Stores or removes an entry, and returns the value that was there. |
 | `get(needs)`, `at(needs)` | Returns a value to read or edit in place. `get` gives none for a missing key, and `at` requires the key to be there. |
 | `has(needs)`, `keys()`, `size()` | Say which entries there are. |
-| `apply(changes)` | Makes a batch of `(item, amount)` stock changes as one, and returns a `Report` of the keys that are `now_possible` and `now_impossible`. |
-| `adjust(item, amount)`, `add_stock(bag)`, `take_stock(bag)` | The same for one change, or for a whole bag. To make an entry, pass its key to `take_stock`. |
+| `apply(changes)` | Makes a batch of `(item, amount)` stock changes as one, and returns a `Report` of the keys that are `now_possible`, `now_impossible`, `now_extra` and `no_longer_extra`. |
+| `adjust(item, amount)`, `add_stock(bag)`, `take_stock(bag)` | The same for one change, or for a whole bag. To make an entry without touching the plan, pass its key to `take_stock`. |
 | `in_stock(item)`, `stock()` | Read the stock. |
 | `possible()`, `is_possible(needs)` | Say which entries the stock covers, each taken alone. |
 | `near_misses()` | Lists the entries that are short of at least one and at most `near_limit()` different items, with what each `lacks`. |
@@ -56,17 +56,41 @@ Bags can be compared, sorted and printed, and are cheap to copy. They sort by th
 
 A stock change fails with a `CountError`, and changes nothing, if an item would end up `:negative(item)` or `:too_large(item)` for an Int. Only a batch's total for each item counts, so it may dip below zero on the way. Lists of entries come in no particular order.
 
+## The plan
+Each entry has a planned count, at first zero. An item's *demand* is each key's quantity of it times that key's planned count, added up, and may exceed the stock. Its *spare stock* is its stock less its demand, or zero. An *extra* is an entry, planned or not, whose key the spare stock covers.
+
+| Call | What it does |
+|-|-|
+| `change_plan(changes)` | Makes a batch of `(needs, amount)` changes to the planned counts as one, and returns a `Report`. Only each key's total counts. |
+| `plan()`, `planned_count(needs)`, `demand(item)` | Read the plan. `plan()` lists a `(needs, count)` pair for each planned entry. |
+| `shopping_list()` | Returns a bag of how far each item's demand exceeds its stock. |
+| `make(needs, times)` | Takes the key from the stock that many times, lowers its planned count by as many, and returns a `Report`. Other planned entries never block it. |
+| `extras()`, `is_extra(needs)` | Say which entries the spare stock covers, each taken alone. |
+| `spare(item)`, `spare_times(needs)` | Like `in_stock` and `times`, for the spare stock. |
+
+`change_plan` fails with a `PlanError` for the first bad key in the bags' own order: `:no_entry(needs)`, even if its total is zero, `:count_negative(needs)`, or `:count_too_large(needs)` for an Int. If no key is bad, it fails with `:demand_too_large(item)` for the first item whose demand an Int wouldn't hold. `make` fails with a `MakeError` for the first of these that applies: `:no_entry`, `:negative_times`, `:more_than_planned`, or `:short_of(item)` for the first item that's short. A call that fails changes nothing.
+
+Possible entries, near misses, shortfalls and `times` go by the whole stock. An ordinary stock change never alters the plan, and is never refused because of it. Replacing a value keeps its planned count, and removing an entry drops it from the plan, with no report.
+
+If your program is from before there were plans, note that a `Report` has gained two lists. `==` compares those too, and a pattern that names only the old two needs a `..` after them.
+
 ## Speed
-For each item, the map orders the entries by the amount that they need, so a stock change takes a search and then a step for each threshold that it crosses. Listing takes time only for what's listed, and `put` and `remove` only for the key that they're given. As with any hash table, a call now and then also pays for one to grow. bench/main.stet fills a map with a million entries of six items each. On our machine that program took about 400 MB, 4 µs for a `put` or a `remove`, and 5 µs for a stock change that crosses some 60 thresholds.
+For each item, the map orders the entries by the amount that they need, so a change to the stock or the plan takes a search and then a step for each threshold that the stock or the spare stock crosses, from before the change to after it. Listing takes time only for what's listed, and `put` and `remove` only for the key that they're given, though removing a planned entry also costs what dropping it from the plan would. As with any hash table, a call now and then also pays for one to grow. bench/main.stet fills a map with a million entries of six items each. On our machine that program took about 410 MB, 4 µs for a `put` or a `remove`, and 5 µs for a stock change that crosses some 60 thresholds. It plans nothing. Planning all of those entries in one batch took 2 s, and making one then took under 2 µs.
 
 ## What's proved
 - An entry is listed as possible, once, exactly when the stock covers every quantity in its key, which is exactly when `take_stock` accepts that key. It's listed as a near miss, once, exactly when it's short of one to `near_limit` items.
 - Adding a reported shortfall to the stock is never refused, and makes that entry possible. Nothing less would.
-- A stock change reports each entry that ends up on the other side, once, and no others.
+- A stock change, a plan change and `make` report each entry that ends up on the other side, once, and no others. That goes for what's possible, and for the extras.
 - A stock change moves each item by its total. It's refused exactly when one would go out of range, and then changes nothing. The error names the first such item in the items' own order, and says which way it would go.
 - A bag holds the counts that it was given, and is empty exactly when they're all zero. Two bags are the same key exactly when their counts are the same, whatever their order. If `Bag.of` fails, it names an item that's at fault.
 - The stock is enough for the number of times that's reported, and not for one more. Each `take_stock` of that bag lowers the number by one, and is refused at zero.
 - `put`, `remove` and an edit through `get` or `at` leave the other entries and the stock alone. `keys()` lists each entry once, and `size()` counts them.
+- An item's demand is its total over the plan. Only entries are planned, and `plan()` lists each planned one once, with its count.
+- A plan change moves each planned count by its total, and leaves the stock alone. `make` lowers the stock and that one planned count by just what it should. Each is refused exactly as described above, with that error, and then changes nothing.
+- Adding the shopping list to the stock is never refused, and empties the list. Nothing less would. The whole plan can be made exactly when the list is empty, however it's split up and put in order.
+- An entry is listed as an extra, once, exactly when the spare stock covers its key, which is exactly when `take_stock` accepts that key and leaves the shopping list as it was. The spare stock is enough for the `spare_times` that's reported, and not for one more.
+- `make` changes neither the shopping list nor the spare stock.
+- An ordinary stock change, `put` and an edit through `get` or `at` leave the plan alone. `remove` drops only its own entry from it.
 - The search for crossed thresholds returns those and no others.
 
 ### Where the proofs stop
@@ -76,9 +100,9 @@ For each item, the map orders the entries by the amount that they need, so a sto
 - None of them is about speed.
 
 ### Only tested
-- That a stock change does no work for entries whose threshold it doesn't cross, or for the rest of the stock, that `put` and `remove` do none for other entries, and that `possible()`, `near_misses()`, `keys()` and `stock()` work only on what they list. tests/work.tests counts the steps of each, for Int items, and compares small maps with large ones.
+- That a stock change, a plan change and `make` do no work for other entries whose threshold isn't crossed, or for the rest of the stock or the plan, that `put` and `remove` do no more than Speed says, and that `possible()`, `near_misses()`, `extras()`, `keys()`, `plan()`, `stock()` and `shopping_list()` work only on what they list. tests/work.tests counts the steps of each, for Int items, and compares small maps with large ones.
 - Printing, and the order that bags sort in.
-- That another project can add the package and release it. Its release repeats some of the proofs for its own item type, so this could fail for one that hasn't been tried. test/importer.sh tries the example above, records and lists. slow/item_shapes.sh, which the gate doesn't run, tries arrays, bags and nested items.
+- That another project can add the package and release it. Its release repeats some of the proofs for its own item type, so this could fail for one that hasn't been tried. test/importer.sh tries the example above, records and lists. slow/item_shapes.sh, which the gate doesn't run, tries the plan too, with bytes, arrays, bags and nested items.
 
 The tests also compare the whole map with a plain model, on generated steps, and with a full scan of thousands of entries. The times and the memory under Speed were measured by hand.
 

@@ -222,7 +222,8 @@ pub fn IngredientMap.add_stock(edit self, items: Bag<Item>) -> Report<Item> fail
   @apply(items.as_changes(1))
 }
 
-// Takes all that's in a bag out of the stock, as one batch. To make an entry, pass its key.
+// Takes all that's in a bag out of the stock, as one batch. To make an entry without touching
+// the plan, pass its key.
 pub fn IngredientMap.take_stock(edit self, items: Bag<Item>) -> Report<Item>
     fails CountError<Item> {
   claim fails == not (old self).covers(items)
