@@ -5,6 +5,7 @@ pub module
 
 import ./bag { total_of }
 import ./balance { Balance }
+import ./capacities { Capacities }
 import ./catalog { Catalog, are_distinct }
 import ./plan { Plan, total_demand }
 import ./supply { Supply, count_short }
@@ -14,6 +15,7 @@ pub type Bag<Item: Key + Ordered + Copy + Owned> = bag.Bag<Item>
 pub type Portion<Item> = bag.Portion<Item>
 pub type Count = bag.Count
 pub type CountError<Item> = bag.CountError<Item>
+pub type CapacityError<Item> = capacities.CapacityError<Item>
 pub type PlanError<Item: Key + Ordered + Copy + Owned> = plan.PlanError<Item>
 
 // Values of type V, each stored under the bag of items that it needs, and a stock of those items.
@@ -21,6 +23,7 @@ pub type PlanError<Item: Key + Ordered + Copy + Owned> = plan.PlanError<Item>
 pub type IngredientMap<Item: Key + Ordered + Copy + Owned, V: Owned> {
   catalog: Catalog<Item, V>,
   on_hand: Supply<Item>,
+  capacities: Capacities<Item>,
   plan: Plan<Item>,
   balance: Balance<Item>,
 }
@@ -58,6 +61,7 @@ pub fn IngredientMap.new(near_limit: Size = 1) -> IngredientMap<Item, V> {
   IngredientMap {
     catalog: Catalog.new(),
     on_hand: Supply.new(near_limit),
+    capacities: Capacities.new(),
     plan: Plan.new(),
     balance: Balance.new(),
   }
@@ -244,6 +248,21 @@ pub fn IngredientMap.take_stock(edit self, items: Bag<Item>) -> Report<Item>
 
   @apply(items.as_changes(-1))
 }
+
+// Capacities
+
+// Returns how much of an item there's room for, or none if no capacity is set.
+pub fn IngredientMap.capacity(self, item: read Item) -> Int? { @capacities.get(item) }
+
+// Sets or changes the capacity of any item. It may be less than is in stock, and takes nothing
+// away. It fails, and changes nothing, if the capacity is negative.
+pub fn IngredientMap.set_capacity(edit self, item: read Item, capacity: Int)
+    fails CapacityError<Item> {
+  @capacities.set(item, capacity)
+}
+
+// Leaves an item with no capacity, whether or not it had one.
+pub fn IngredientMap.clear_capacity(edit self, item: read Item) { @capacities.clear(item) }
 
 // What can be made
 

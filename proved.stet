@@ -243,6 +243,8 @@ fn use_map<Item: Key + Ordered + Copy + Owned>(item: Item) {
   _ = (map.get(needs), map.at(needs), map.shortfall(needs))
   _ = (map.plan(), map.planned_count(needs), map.demand(item), map.shopping_list())
   _ = (map.spare(item), map.extras(), map.is_extra(needs), map.spare_times(needs))
+  _ = map.capacity(item)
+  map.clear_capacity(item)
   _ = edit_in_place(edit map, needs, 1)
   edit_if_there(edit map, needs, 2)
   {
@@ -257,6 +259,7 @@ fn use_map<Item: Key + Ordered + Copy + Owned>(item: Item) {
     make_whole_plan(edit map, [])
     make_planned(edit map, needs, 0)
     take_extra(edit map, needs)
+    map.set_capacity(item, 1)
   } catch _ {}
 
   map.remove(needs)

@@ -1,48 +1,8 @@
 // Plans a small kitchen's meals, as an importer would.
 
 import ingredients { Bag, CountError, IngredientMap, MakeError, PlanError, Report }
-
-type Kitchen = IngredientMap<Text, Text>
-
-const most = Int.max_value()
-
-fn bag(pairs: [(Text, Int)]) -> Bag<Text> {
-  Bag.of(pairs) catch _ { never }
-}
-
-fn pancakes() -> Bag<Text> { bag([("egg", 2), ("flour", 250)]) }
-
-fn omelet() -> Bag<Text> { bag([("butter", 10), ("egg", 3)]) }
-
-fn toast() -> Bag<Text> { bag([("bread", 2), ("butter", 10)]) }
-
-// This isn't an entry.
-fn jam() -> Bag<Text> { bag([("jam", 1)]) }
-
-fn menu() -> List<(Bag<Text>, Int)> { [(omelet(), 1), (pancakes(), 2)] }
-
-fn kitchen() -> Kitchen {
-  var map = Kitchen.new()
-  map.put(pancakes(), "pancakes")
-  map.put(omelet(), "omelet")
-  map.put(toast(), "toast")
-  _ = map.apply([("bread", 4), ("butter", 30), ("egg", 6), ("flour", 1000)])
-  map
-}
-
-fn kitchen_with_menu() -> Kitchen {
-  var map = kitchen()
-  _ = map.change_plan(menu())
-  map
-}
-
-fn sorted(report: Report<Text>) -> Report<Text> {
-  Report {
-    now_possible: report.now_possible.sorted(),
-    now_impossible: report.now_impossible.sorted(),
-    now_extra: report.now_extra.sorted(),
-    no_longer_extra: report.no_longer_extra.sorted(),
-  }
+import ./sample {
+  Kitchen, bag, jam, kitchen, kitchen_with_menu, menu, most, omelet, pancakes, sorted, toast,
 }
 
 test "a plan takes from the spare stock, and leaves what's possible alone" {

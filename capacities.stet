@@ -1,0 +1,28 @@
+// The most of each item that there's room for.
+
+type Capacity = Int where it >= 0
+
+// An item with no capacity takes no room. Unlike in a Tally, zero isn't the same as none.
+pub type Capacities<Item: Key + Ordered + Copy + Owned> { by_item: Map<Item, Capacity> }
+
+// The capacity of an item would have been below zero.
+pub type CapacityError<Item> = | negative(Item)
+
+pub fn Capacities.new() -> Capacities<Item> { Capacities { by_item: Map() } }
+
+pub fn Capacities.get(self, item: read Item) -> Int? { Int(try @by_item.get(item)) }
+
+pub fn Capacities.set(edit self, item: read Item, capacity: Int) fails CapacityError<Item> {
+  if capacity < 0 { fail :negative(item) }
+  @by_item.set(item, capacity)
+}
+
+pub fn Capacities.clear(edit self, item: read Item) { @by_item.swap_remove(item) }
+
+pub CapacityError<Item: Shown> is Shown {
+  fn text(self) -> Text {
+    match self {
+      :negative(item) => "the capacity of {item} can't be below zero"
+    }
+  }
+}
