@@ -19,6 +19,12 @@ pub fn Capacities.set(edit self, item: read Item, capacity: Int) fails CapacityE
 
 pub fn Capacities.clear(edit self, item: read Item) { @by_item.swap_remove(item) }
 
+// Whether that much of the item is within its capacity, if it has one.
+pub fn Capacities.has_room_for(self, item: read Item, level: Int) -> Bool {
+  capacity = @by_item.get(item) else return true
+  level <= capacity
+}
+
 pub CapacityError<Item: Shown> is Shown {
   fn text(self) -> Text {
     match self {

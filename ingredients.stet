@@ -145,8 +145,10 @@ pub fn IngredientMap.stock(self) -> Bag<Item> {
 // Makes a batch of changes as one. Each adds an amount of an item to the stock, or takes it out if
 // the amount is negative. Only an item's total matters, so the order of the changes doesn't.
 //
-// It fails, and changes nothing, if an item would end up below zero or with more than an Int holds.
-// If several would, the error names the first in the items' own order.
+// It fails, and changes nothing, if an item would end up below zero or with more than an Int holds,
+// or would rise above its capacity. If several would, the error names the first in the items' own
+// order. But a batch that adds exactly an entry's shortfall, or exactly the shopping list, is never
+// refused, even if that's more than there's room for.
 pub fn IngredientMap.apply(edit self, changes: [(Item, Int)]) -> Report<Item>
     fails CountError<Item> {
   claim fails == any item: Item {
@@ -169,7 +171,7 @@ pub fn IngredientMap.apply(edit self, changes: [(Item, Int)]) -> Report<Item>
   claim if succeeds { result.is_net_difference_in_extras(old self, self) }
   claim @has_same_plan(old self)
 
-  levels = @on_hand.levels.after(changes)
+  levels = @levels_after(changes)
   moves = @on_hand.move_to(levels, @catalog)
   extras = @balance.update(levels.map(level => level.0), @on_hand.levels, @plan.demands, @catalog)
   Report {
@@ -177,6 +179,21 @@ pub fn IngredientMap.apply(edit self, changes: [(Item, Int)]) -> Report<Item>
     now_impossible: moves.lost,
     now_extra: extras.gained,
     no_longer_extra: extras.lost,
+  }
+}
+
+// Returns how much there would be of each item that a stock change names, unless it's refused.
+fn IngredientMap.levels_after(self, changes: [(Item, Int)]) -> List<(Item, Int)>
+    fails CountError<Item> {
+  @on_hand.levels.after(changes, @capacities) catch error {
+    // Adding a shortfall or the shopping list has to work, so those aren't held to the capacities.
+    :too_large(item) = error else fail error
+    added = Bag.of_totals(changes) catch _ { fail error }
+    if not (@balance.to_buy.matches(added) or @on_hand.is_a_shortfall(added, item, @catalog)) {
+      fail error
+    }
+
+    @on_hand.levels.after(changes) catch _ { never }
   }
 }
 

@@ -45,6 +45,22 @@ pub fn Supply.covers_entry<Item: Key + Ordered + Copy + Owned, V: Owned>(
   catalog.id_of(needs) is some(id) and @standings.items_short[id] == 0
 }
 
+// Whether `added`, which has some of `item` in it, is just what one of the entries lacks. Only an
+// entry that needs the very amount that the item would reach can be that one, so no other is read.
+pub fn Supply.is_a_shortfall<Item: Key + Ordered + Copy + Owned, V: Owned>(
+  self,
+  added: Bag<Item>,
+  item: read Item,
+  catalog: Catalog<Item, V>,
+) -> Bool {
+  level = @levels.count(item).checked_add(added.count(item)) else return false
+  for id in catalog.thresholds.between(item, level - 1, level) {
+    if @levels.lacks_exactly(added, catalog.key_of(id)) { return true }
+  }
+
+  false
+}
+
 // Sets the levels of some items, as one change.
 pub fn Supply.move_to<Item: Key + Ordered + Copy + Owned, V: Owned>(
   edit self,

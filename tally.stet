@@ -1,6 +1,7 @@
 // A count for each item, which unlike a bag's can be changed.
 
 import ./bag { Bag, Count, CountError, Portion, total_of }
+import ./capacities { Capacities }
 
 // An item whose count is zero takes no room.
 pub type Tally<Item: Key + Ordered + Copy + Owned> { pub readonly counts: Map<Item, Count> }
@@ -24,8 +25,27 @@ pub fn Tally.to_bag(self) -> Bag<Item> {
   Bag.of_distinct(@counts.map((item, count) => Portion { item, count }))
 }
 
-// Returns how much there would be of each item that the changes name.
-pub fn Tally.after(self, changes: [(Item, Int)]) -> List<(Item, Int)> fails CountError<Item> {
+// Whether the bag has the same count of every item. The work is bounded by the size of the bag,
+// since the search of the tally stops at the first item that the bag doesn't have.
+pub fn Tally.matches(self, items: Bag<Item>) -> Bool {
+  items.portions().all(portion => @count(portion.item) == portion.count)
+    and @counts.all((item, _) => items.count(item) > 0)
+}
+
+// Whether `added` is just what there's too little of to cover `needs`.
+pub fn Tally.lacks_exactly(self, added: Bag<Item>, needs: Bag<Item>) -> Bool {
+  added.portions().all(portion => needs.count(portion.item) - @count(portion.item) == portion.count)
+    and needs.portions()
+      .all(portion => portion.count - @count(portion.item) <= added.count(portion.item))
+}
+
+// Returns how much there would be of each item that the changes name. None may rise above its
+// capacity, but one that's already above it may stay or fall.
+pub fn Tally.after(
+  self,
+  changes: [(Item, Int)],
+  capacities: Capacities<Item> = Capacities.new(),
+) -> List<(Item, Int)> fails CountError<Item> {
   claim fails == any item: Item {
     not 0 <= @count(item) + total_of(changes, item) <= Int.max_value()
   }
@@ -60,7 +80,9 @@ pub fn Tally.after(self, changes: [(Item, Int)]) -> List<(Item, Int)> fails Coun
 
     level = total + @count(item)
     if level < 0 { fail :negative(item) }
-    levels.push((item, Int.of(level) else fail :too_large(item)))
+    count = Int.of(level) else fail :too_large(item)
+    if total > 0 and not capacities.has_room_for(item, count) { fail :too_large(item) }
+    levels.push((item, count))
   }
 
   levels

@@ -1,7 +1,7 @@
 // Gives a small kitchen's items capacities, as an importer would.
 
-import ingredients { CapacityError }
-import ./sample { kitchen, most, toast }
+import ingredients { CapacityError, CountError, Report }
+import ./sample { Kitchen, bag, kitchen, kitchen_with_menu, most, omelet, pancakes, sorted, toast }
 
 test "any item's capacity can be set, changed and cleared" {
   var map = kitchen()
@@ -25,4 +25,140 @@ test "a negative capacity is refused, and says why" {
   expect map.set_capacity("egg", each(-1, Int.min_value())) fails :negative("egg")
   expect map.capacity("egg") is none
   expect "{CapacityError<Text>.negative("egg")}" == "the capacity of egg can't be below zero"
+}
+
+test "an item may reach its capacity, but not pass it until that's cleared" {
+  var map = kitchen()
+  expect map.capacity("egg") is none
+  map.set_capacity("egg", 12)
+  expect map.capacity("egg") == 12
+  expect map.adjust("egg", 600) fails :too_large("egg")
+  expect map.in_stock("egg") == 6
+  expect map.adjust("egg", 6) == Report {}
+  expect map.adjust("egg", 1) fails :too_large("egg")
+  map.clear_capacity("egg")
+  _ = map.adjust("egg", 600)
+  expect map.in_stock("egg") == 612
+}
+
+test "only an item's total is held against its capacity, and a refused batch changes nothing" {
+  var map = kitchen()
+  map.set_capacity("egg", 12)
+  _ = map.apply([("egg", 20), ("egg", -15)])
+  expect map.in_stock("egg") == 11
+  expect map.apply([("bread", -4), ("egg", 2)]) fails :too_large("egg")
+  expect map.in_stock("bread") == 4 and map.is_possible(toast())
+}
+
+test "a refused batch names its first bad item, whatever is wrong with it" {
+  var map = kitchen()
+  map.set_capacity("butter", 40)
+  map.set_capacity("egg", 12)
+  expect map.apply([("egg", 7), ("bread", -5)]) fails :negative("bread")
+  expect map.apply([("flour", -1001), ("egg", 7), ("butter", 11)]) fails :too_large("butter")
+  expect map.add_stock(bag([("butter", 10), ("egg", 7)])) fails :too_large("egg")
+  expect map.apply([("flour", most), ("egg", 7)]) fails :too_large("egg")
+  expect map.apply([("egg", 7), ("bread", most)]) fails :too_large("bread")
+  expect map.stock() == kitchen().stock()
+}
+
+test "an item that's above its capacity may stay or fall, but not rise" {
+  var map = kitchen()
+  map.set_capacity("flour", 500)
+  expect map.in_stock("flour") == 1000
+  expect map.adjust("flour", 1) fails :too_large("flour")
+  _ = map.apply([("flour", 5), ("flour", -5), ("egg", 1)])
+  _ = map.adjust("flour", -250)
+  expect map.adjust("flour", 1) fails :too_large("flour")
+  expect map.adjust("flour", -600)
+    == Report { now_impossible: [pancakes()], no_longer_extra: [pancakes()] }
+  expect map.adjust("flour", 350) == Report { now_possible: [pancakes()], now_extra: [pancakes()] }
+  expect map.in_stock("flour") == 500
+}
+
+test "a capacity may be zero, and outlasts its item's stock and entries" {
+  var map = kitchen()
+  map.set_capacity("jam", 0)
+  expect map.adjust("jam", 1) fails :too_large("jam")
+  _ = map.adjust("jam", 0)
+  expect map.set_capacity("jam", -1) fails :negative("jam")
+  expect map.capacity("jam") == 0
+
+  map.set_capacity("bread", 4)
+  _ = map.adjust("bread", -4)
+  map.remove(toast())
+  expect map.capacity("bread") == 4
+  expect map.adjust("bread", 5) fails :too_large("bread")
+  _ = map.adjust("bread", 4)
+}
+
+test "a capacity is for the whole stock, whatever is planned" {
+  var map = kitchen_with_menu()
+  map.set_capacity("egg", 12)
+  expect map.shopping_list() == bag([("egg", 1)])
+  _ = map.add_stock(map.shopping_list())
+  expect map.adjust("egg", 6) fails :too_large("egg")
+  _ = map.make(pancakes(), 2)
+  expect map.in_stock("egg") == 3
+  expect sorted(map.adjust("egg", 9)) == Report { now_extra: [omelet(), pancakes()] }
+}
+
+test "a capacity doesn't stop planning, making or taking" {
+  var map = kitchen()
+  for item in kitchen().stock().portions() { map.set_capacity(item.item, 0) }
+  _ = map.change_plan([(pancakes(), 100)])
+  _ = map.make(pancakes(), 1)
+  _ = map.take_stock(toast())
+  expect map.stock() == bag([("bread", 2), ("butter", 20), ("egg", 4), ("flour", 750)])
+}
+
+// An omelet lacks 10 butter and 3 egg here, and pancakes lack 2 egg. There's room for 1 egg.
+fn cramped_kitchen() -> Kitchen {
+  var map = kitchen()
+  _ = map.apply([("butter", -30), ("egg", -6)])
+  map.set_capacity("egg", 1)
+  map
+}
+
+test "adding a shortfall makes its entry possible, even if there's no room for it" {
+  var map = cramped_kitchen()
+  _ = match each(0..3) {
+    0 => map.add_stock(map.shortfall(omelet()))
+    1 => map.apply([("egg", 5), ("jam", 0), ("butter", 10), ("egg", -2)])
+    else => {
+      _ = map.adjust("butter", 10)
+      map.adjust("egg", 3)
+    }
+  }
+
+  expect map.is_possible(omelet()) and map.in_stock("egg") == 3 and map.capacity("egg") == 1
+  expect map.adjust("egg", 1) fails :too_large("egg")
+}
+
+test "anything more or less than an entry's shortfall is held to the capacities" {
+  var map = cramped_kitchen()
+  expect map.adjust("egg", 3) fails :too_large("egg")
+  expect map.apply([("butter", 9), ("egg", 3)]) fails :too_large("egg")
+  expect map.apply([("butter", 11), ("egg", 3)]) fails :too_large("egg")
+  expect map.apply([("butter", 10), ("egg", 4)]) fails :too_large("egg")
+  expect map.apply([("egg", 2), ("jam", 1)]) fails :too_large("egg")
+  expect map.apply([("egg", 2), ("flour", -1)]) fails :too_large("egg")
+  expect map.apply([("egg", 2), ("jam", -1)]) fails :too_large("egg")
+  expect map.apply([("egg", 2), ("flour", most)]) fails :too_large("egg")
+
+  // Nor does it count for a bag that's no longer an entry.
+  map.remove(pancakes())
+  expect map.add_stock(map.shortfall(pancakes())) fails :too_large("egg")
+  expect map.stock() == cramped_kitchen().stock()
+}
+
+test "the shopping list can be added even if there's no room for it, but only whole and once" {
+  var map = cramped_kitchen()
+  _ = map.change_plan([(omelet(), 2)])
+  list = map.shopping_list()
+  expect map.adjust("egg", 6) fails :too_large("egg")
+  expect map.apply([("butter", 20), ("egg", 6), ("jam", 1)]) fails :too_large("egg")
+  _ = map.add_stock(list)
+  expect map.add_stock(list) fails :too_large("egg")
+  _ = map.make(omelet(), 2)
 }

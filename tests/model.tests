@@ -1,5 +1,6 @@
 // Compares the map with a plain model, which works everything out afresh from the spec's words.
 
+import arrays
 import ingredients { Bag, CountError, IngredientMap, MakeError, PlanError, Report, Times }
 import random
 
@@ -20,6 +21,9 @@ type Step =
   | plan_one(u8)
   | make(u8, Repeats)
   | shop
+  | add_shortfall(u8)
+  | set_capacity(Item, Amount)
+  | clear_capacity(Item)
 
 // A count for each item.
 type Counts = [Int; 3]
@@ -31,6 +35,7 @@ type Model {
   entries: Map<Counts, u8> = Map(),
   stock: Counts = [0; 3],
   planned: Map<Counts, Int> = Map(),
+  capacities: Map<Int, Int> = Map(),
 }
 
 fn covers(stock: Counts, needs: Counts) -> Bool {
@@ -112,6 +117,21 @@ fn expect_refusal<E: Equal>(expected: E, call: fn() -> Report<Int> fails E) {
   panic("the change should have been refused")
 }
 
+fn Model.refusal_to_stock(self, stock: Counts) -> CountError<Int>? {
+  // Adding a shortfall, or the shopping list, always works.
+  added = arrays.map([0, 1, 2], item => stock[item] - @stock[item])
+  if (@entries.keys() + [@demand()]).any(needs => @lacks(needs) == added) { return none }
+
+  for item, count in stock {
+    if count < 0 { return :negative(item) }
+    if count > @stock[item] and @capacities.get(item) is some(capacity) and count > capacity {
+      return :too_large(item)
+    }
+  }
+
+  none
+}
+
 // Makes some changes to the model's stock, and expects the same outcome from the real call.
 fn expect_change(
   edit model: Model,
@@ -120,9 +140,7 @@ fn expect_change(
 ) {
   var after = copy model
   for (item, amount) in changes { after.stock[item] += amount }
-  if after.stock.find_where(count => count < 0) is some(item) {
-    return expect_refusal(CountError<Int>.negative(item), call)
-  }
+  if model.refusal_to_stock(after.stock) is some(error) { return expect_refusal(error, call) }
 
   expect_report(call(), model, after)
   model = after
@@ -206,6 +224,23 @@ fn take_step(edit map: IngredientMap<Int, u8>, edit model: Model, step: Step) {
       [a, b, c] = model.lacks(model.demand())
       expect_change(edit model, [(0, a), (1, b), (2, c)], () => map.add_stock(map.shopping_list()))
     }
+    :add_shortfall(pick) => {
+      needs = model.pick(pick)
+      [a, b, c] = model.lacks(needs)
+      lacks = map.shortfall(to_bag(needs))
+      expect_change(edit model, [(0, a), (1, b), (2, c)], () => map.add_stock(lacks))
+    }
+    :set_capacity(item, capacity) if capacity < 0 => {
+      expect map.set_capacity(item, capacity) fails :negative(item)
+    }
+    :set_capacity(item, capacity) => {
+      map.set_capacity(item, capacity)
+      model.capacities[item] = capacity
+    }
+    :clear_capacity(item) => {
+      map.clear_capacity(item)
+      model.capacities.swap_remove(item)
+    }
   }
 }
 
@@ -214,6 +249,7 @@ fn expect_same(map: IngredientMap<Int, u8>, model: Model) {
   expect in_order(map.keys()) == model.keys_where(_ => true)
   expect [0, 1, 2].all(item => map.in_stock(item) == model.stock[item])
   expect map.stock() == to_bag(model.stock)
+  expect [0, 1, 2].all(item => map.capacity(item) == model.capacities.get(item))
   expect in_order(map.possible()) == model.keys_where(needs => covers(model.stock, needs))
   expect map.near_misses().map(miss => (to_counts(miss.needs), to_counts(miss.lacks))).sorted()
     == model.keys_where(needs => model.is_near(needs)).map(needs => (needs, model.lacks(needs)))
