@@ -440,3 +440,38 @@ fn steps_for_each_planned(count: Int) -> Int {
 test "the work for each entry of a batch doesn't grow with how many are planned" {
   expect steps_for_each_planned(8192) <= steps_for_each_planned(128) * 3 / 2
 }
+
+test "a change does no work for the capacities of items that it doesn't name" {
+  var twins = Twins { small: small_map(0), crowded: small_map(0) }
+  for n in 0..crowd_size {
+    _ = twins.crowded.adjust(2 + n, 2)
+    twins.crowded.set_capacity(2 + n, n % 4)
+  }
+
+  twins.expect_same_work((edit map) => map.set_capacity(bolt, span))
+  twins.expect_same_work((edit map) => _ = map.apply([(bolt, span), (nut, span)]))
+  twins.expect_same_work((edit map) => { expect map.adjust(bolt, 1) fails :too_large(bolt) })
+  twins.expect_same_work((edit map) => _ = map.adjust(bolt, -1))
+  twins.expect_same_work((edit map) => map.clear_capacity(bolt))
+}
+
+test "setting a capacity, or being refused by one, does no work for the rest of the map" {
+  floor = each(floors)
+  var twins = Twins.new(floor)
+  twins.expect_same_work((edit map) => map.set_capacity(bolt, 0))
+  for amount in [1, span, 4 * crowd_size] {
+    twins.expect_same_work((edit map) => { expect map.adjust(bolt, amount) fails :too_large(bolt) })
+  }
+
+  shortfall = Bag.of([(bolt, span), (nut, 1)])
+  twins.expect_same_work((edit map) => _ = map.add_stock(shortfall), batch_search_steps)
+}
+
+test "a change that a capacity refuses does no work for the rest of the shopping list" {
+  var twins = Twins { small: Workshop.new(), crowded: Workshop.new() }
+  long_key = Bag.of(List.filled_by(crowd_size, item => (item, 1)))
+  twins.crowded.put(long_key, 0)
+  _ = twins.crowded.change_plan([(long_key, 2)])
+  twins.expect_same_work((edit map) => map.set_capacity(bolt, 0))
+  twins.expect_same_work((edit map) => { expect map.adjust(bolt, 2) fails :too_large(bolt) })
+}
