@@ -66,6 +66,13 @@ internal fn Bag.of_totals(pairs: [(Item, Int)]) -> Bag<Item> fails CountError<It
     }
 
     (item, total) = sum
+
+    // An importer whose items are nested can't be released without these steps.
+    prove total == total_of(pairs, item)
+    prove every portion in portions { portion.item < item and portion.item <= item } by {
+      order_is_strict(portion.item, sums[max(at - 1, 0)].0, item)
+    }
+
     if total < 0 { fail :negative(item) }
     count = Int.of(total) else fail :too_large(item)
     if count > 0 { portions.push(Portion { item, count }) }

@@ -55,7 +55,7 @@ pub type MakeError<Item> = no_entry | negative_times | more_than_planned | short
 // `near_limit` different items, however many of each it lacks.
 pub fn IngredientMap.new(near_limit: Size = 1) -> IngredientMap<Item, V> {
   claim result.size() == 0 and result.near_limit() == near_limit
-  claim every item: Item { result.in_stock(item) == 0 }
+  claim every item: Item { result.in_stock(item) == 0 and result.capacity(item) is none }
   claim every needs: Bag<Item> { result.planned_count(needs) == 0 }
 
   IngredientMap {
@@ -99,6 +99,7 @@ pub fn IngredientMap.keys(self) -> List<Bag<Item>> {
 pub fn IngredientMap.put(edit self, needs: Bag<Item>, take value: V) -> ignorable V? {
   claim identical(result, (old self).get(needs)) and identical(@get(needs), some(old value))
   claim @keeps_all_but(needs, old self) and @has_same_plan(old self)
+  claim @has_same_capacities(old self)
 
   match @catalog.put(needs, value) {
     :added(id) => {
@@ -114,7 +115,7 @@ pub fn IngredientMap.put(edit self, needs: Bag<Item>, take value: V) -> ignorabl
 // from the plan too.
 pub fn IngredientMap.remove(edit self, needs: Bag<Item>) -> ignorable V? {
   claim identical(result, (old self).get(needs)) and not @has(needs)
-  claim @keeps_all_but(needs, old self)
+  claim @keeps_all_but(needs, old self) and @has_same_capacities(old self)
   claim every other: Bag<Item> {
     @planned_count(other) == if other == needs { 0 } else { (old self).planned_count(other) }
   }
@@ -151,12 +152,9 @@ pub fn IngredientMap.stock(self) -> Bag<Item> {
 // refused, even if that's more than there's room for.
 pub fn IngredientMap.apply(edit self, changes: [(Item, Int)]) -> Report<Item>
     fails CountError<Item> {
-  claim fails == any item: Item {
-    not 0 <= (old self).in_stock(item) + total_of(changes, item) <= Int.max_value()
-  }
-
+  claim succeeds == (old self).accepts(item => total_of(changes, item))
   claim if fails error {
-    is_first_fault(error, item => (old self).in_stock(item) + total_of(changes, item))
+    (old self).is_first_refusal(error, item => total_of(changes, item))
   }
 
   claim if fails { identical(self, old self) }
@@ -169,7 +167,7 @@ pub fn IngredientMap.apply(edit self, changes: [(Item, Int)]) -> Report<Item>
   claim if succeeds { result.is_net_difference(old self, self) }
   claim @has_same_entries(old self)
   claim if succeeds { result.is_net_difference_in_extras(old self, self) }
-  claim @has_same_plan(old self)
+  claim @has_same_plan(old self) and @has_same_capacities(old self)
 
   levels = @levels_after(changes)
   moves = @on_hand.move_to(levels, @catalog)
@@ -185,22 +183,44 @@ pub fn IngredientMap.apply(edit self, changes: [(Item, Int)]) -> Report<Item>
 // Returns how much there would be of each item that a stock change names, unless it's refused.
 fn IngredientMap.levels_after(self, changes: [(Item, Int)]) -> List<(Item, Int)>
     fails CountError<Item> {
+  claim succeeds == @accepts(item => total_of(changes, item))
+  claim if fails error { @is_first_refusal(error, item => total_of(changes, item)) }
+  claim if succeeds {
+    (every level in result {
+      0 <= level.1 == @in_stock(level.0) + total_of(changes, level.0)
+    })
+      and every item: Item {
+        total_of(changes, item) == 0 or result.any(level => level.0 == item)
+      }
+  }
+
   @on_hand.levels.after(changes, @capacities) catch error {
     // Adding a shortfall or the shopping list has to work, so those aren't held to the capacities.
     :too_large(item) = error else fail error
-    added = Bag.of_totals(changes) catch _ { fail error }
-    if not (@balance.to_buy.matches(added) or @on_hand.is_a_shortfall(added, item, @catalog)) {
-      fail error
-    }
-
+    if not @is_asked_for(changes, item) { fail error }
     @on_hand.levels.after(changes) catch _ { never }
   }
+}
+
+// Whether changes that raise `raised` add up to exactly the shopping list, or an entry's shortfall.
+fn IngredientMap.is_asked_for(self, changes: [(Item, Int)], raised: read Item) -> Bool {
+  proved require total_of(changes, raised) > 0
+  claim result == @asks_for(item => total_of(changes, item))
+
+  added = Bag.of_totals(changes) catch _ { return false }
+  prove every needs: Bag<Item> {
+    @on_hand.levels.is_short_by(added, needs) == every item: Item {
+      total_of(changes, item) == max(needs.count(item) - @in_stock(item), 0)
+    }
+  }
+
+  @balance.to_buy.matches(added) or @on_hand.is_a_shortfall(added, raised, @catalog)
 }
 
 // Like `apply`, for a single change.
 pub fn IngredientMap.adjust(edit self, item: read Item, amount: Int) -> Report<Item>
     fails CountError<Item> {
-  claim fails == not 0 <= (old self).in_stock(item) + amount <= Int.max_value()
+  claim succeeds == (old self).accepts(other => if other == item { amount } else { 0 })
   claim if fails error {
     error == if amount < 0 { :negative(item) } else { :too_large(item) }
   }
@@ -214,19 +234,16 @@ pub fn IngredientMap.adjust(edit self, item: read Item, amount: Int) -> Report<I
   }
 
   claim if succeeds { result.is_net_difference_in_extras(old self, self) }
-  claim @has_same_plan(old self)
+  claim @has_same_plan(old self) and @has_same_capacities(old self)
 
   @apply([(item, amount)])
 }
 
 // Adds all that's in a bag to the stock, as one batch.
 pub fn IngredientMap.add_stock(edit self, items: Bag<Item>) -> Report<Item> fails CountError<Item> {
-  claim fails == any item: Item {
-    (old self).in_stock(item) + items.count(item) > Int.max_value()
-  }
-
+  claim succeeds == (old self).accepts(item => items.count(item))
   claim if fails error {
-    is_first_fault(error, item => (old self).in_stock(item) + items.count(item))
+    (old self).is_first_refusal(error, item => items.count(item))
   }
 
   claim if succeeds {
@@ -238,7 +255,7 @@ pub fn IngredientMap.add_stock(edit self, items: Bag<Item>) -> Report<Item> fail
   }
 
   claim if succeeds { result.is_net_difference_in_extras(old self, self) }
-  claim @has_same_plan(old self)
+  claim @has_same_plan(old self) and @has_same_capacities(old self)
 
   @apply(items.as_changes(1))
 }
@@ -249,7 +266,7 @@ pub fn IngredientMap.take_stock(edit self, items: Bag<Item>) -> Report<Item>
     fails CountError<Item> {
   claim fails == not (old self).covers(items)
   claim if fails error {
-    is_first_fault(error, item => (old self).in_stock(item) - items.count(item))
+    (old self).is_first_refusal(error, item => -items.count(item))
   }
 
   claim if succeeds {
@@ -261,7 +278,7 @@ pub fn IngredientMap.take_stock(edit self, items: Bag<Item>) -> Report<Item>
   }
 
   claim if succeeds { result.is_net_difference_in_extras(old self, self) }
-  claim @has_same_plan(old self)
+  claim @has_same_plan(old self) and @has_same_capacities(old self)
 
   @apply(items.as_changes(-1))
 }
@@ -275,11 +292,21 @@ pub fn IngredientMap.capacity(self, item: read Item) -> Int? { @capacities.get(i
 // away. It fails, and changes nothing, if the capacity is negative.
 pub fn IngredientMap.set_capacity(edit self, item: read Item, capacity: Int)
     fails CapacityError<Item> {
+  claim fails == (capacity < 0)
+  claim if fails error { error == :negative(item) and identical(self, old self) }
+  claim if succeeds {
+    @capacity(item) == capacity and @keeps_all_but_capacity_of(item, old self)
+  }
+
   @capacities.set(item, capacity)
 }
 
 // Leaves an item with no capacity, whether or not it had one.
-pub fn IngredientMap.clear_capacity(edit self, item: read Item) { @capacities.clear(item) }
+pub fn IngredientMap.clear_capacity(edit self, item: read Item) {
+  claim @capacity(item) is none and @keeps_all_but_capacity_of(item, old self)
+
+  @capacities.clear(item)
+}
 
 // What can be made
 
@@ -400,6 +427,7 @@ pub fn IngredientMap.change_plan(edit self, changes: [(Bag<Item>, Int)]) -> Repo
   claim if succeeds { result.is_net_difference(old self, self) }
   claim if succeeds { result.is_net_difference_in_extras(old self, self) }
   claim @has_same_entries(old self) and identical(@on_hand, old @on_hand)
+  claim @has_same_capacities(old self)
 
   items = @plan.change(changes, @catalog)
   extras = @balance.update(items, @on_hand.levels, @plan.demands, @catalog)
@@ -457,6 +485,7 @@ pub fn IngredientMap.make(edit self, needs: Bag<Item>, times: Int) -> Report<Ite
   claim if succeeds { result.is_net_difference(old self, self) }
   claim if succeeds { result.is_net_difference_in_extras(old self, self) }
   claim @has_same_entries(old self) and identical(@balance, old @balance)
+  claim @has_same_capacities(old self)
 
   if not @has(needs) { fail :no_entry }
   if times < 0 { fail :negative_times }
@@ -545,6 +574,34 @@ pub spec fn IngredientMap.is_shortfall(self, lacks: Bag<Item>, needs: Bag<Item>)
   }
 }
 
+// The most of an item that an ordinary stock change may leave.
+pub spec fn IngredientMap.ceiling(self, item: Item) -> Int {
+  if @capacity(item) is some(capacity) { max(capacity, @in_stock(item)) } else { Int.max_value() }
+}
+
+// Whether a change with these totals adds exactly the shopping list, or an entry's shortfall.
+pub spec fn IngredientMap.asks_for(self, total: fn(Item) -> Int) -> Bool {
+  (every item: Item { total(item) == max(@demand(item) - @in_stock(item), 0) })
+    or any needs: Bag<Item> {
+      @has(needs)
+        and every item: Item { total(item) == max(needs.count(item) - @in_stock(item), 0) }
+    }
+}
+
+// Whether a stock change with these totals is allowed.
+pub spec fn IngredientMap.accepts(self, total: fn(Item) -> Int) -> Bool {
+  (every item: Item { 0 <= @in_stock(item) + total(item) <= @ceiling(item) }) or @asks_for(total)
+}
+
+// Whether the error names the first item that these totals put out of range, and says which way.
+spec fn IngredientMap.is_first_refusal(
+  self,
+  error: CountError<Item>,
+  total: fn(Item) -> Int,
+) -> Bool {
+  is_first_fault(error, item => @in_stock(item) + total(item), item => @ceiling(item))
+}
+
 // Whether this map has an entry that its stock covers, and the other map's doesn't.
 spec fn IngredientMap.gained(self, needs: Bag<Item>, other: IngredientMap<Item, V>) -> Bool {
   @has(needs) and @covers(needs) and not other.covers(needs)
@@ -586,6 +643,23 @@ pub spec fn Report.is_net_difference_in_extras<Item: Key + Ordered + Copy + Owne
 // Whether the planned counts and the demands are as they were before.
 spec fn IngredientMap.has_same_plan(self, before: IngredientMap<Item, V>) -> Bool {
   identical(@plan, before.plan)
+}
+
+spec fn IngredientMap.has_same_capacities(self, before: IngredientMap<Item, V>) -> Bool {
+  identical(@capacities, before.capacities)
+}
+
+// Whether everything but one item's capacity is as it was before.
+spec fn IngredientMap.keeps_all_but_capacity_of(
+  self,
+  item: Item,
+  before: IngredientMap<Item, V>,
+) -> Bool {
+  @has_same_entries(before)
+    and @has_same_plan(before)
+    and identical(@on_hand, before.on_hand)
+    and identical(@balance, before.balance)
+    and every other: Item { other == item or @capacity(other) == before.capacity(other) }
 }
 
 // Whether the entries and the limit are as they were before.

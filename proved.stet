@@ -190,6 +190,75 @@ pub fn take_extra<Item: Key + Ordered + Copy + Owned>(
   _ = map.take_stock(needs)
 }
 
+// No slip overfills a bin: an item only rises above its capacity to the very amount that the plan
+// or an entry needs.
+pub fn overfill<Item: Key + Ordered + Copy + Owned>(
+  edit map: IngredientMap<Item, Int>,
+  changes: [(Item, Int)],
+  item: Item,
+) {
+  claim if map.capacity(item) is some(capacity)
+      and map.in_stock(item) > max(capacity, (old map).in_stock(item)) {
+    map.in_stock(item) == (old map).demand(item)
+      or any needs: Bag<Item> { map.has(needs) and map.in_stock(item) == needs.count(item) }
+  }
+
+  _ = map.apply(changes)
+}
+
+// A capacity never gets in the way of a batch that raises no item that has one. That's refused
+// only if an item would go out of an Int's range, so things can always be taken out.
+pub fn raise_only_unlimited<Item: Key + Ordered + Copy + Owned>(
+  edit map: IngredientMap<Item, Int>,
+  changes: [(Item, Int)],
+) {
+  claim if every item: Item {
+    total_of(changes, item) <= 0 or (old map).capacity(item) is none
+  } {
+    succeeds == every item: Item {
+      0 <= (old map).in_stock(item) + total_of(changes, item) <= Int.max_value()
+    }
+  }
+
+  _ = map.apply(changes)
+}
+
+// The same changes in another order are accepted just the same, and leave the same stock.
+pub fn reorder<Item: Key + Ordered + Copy + Owned>(
+  map: IngredientMap<Item, Int>,
+  changes: [(Item, Int)],
+  reordered: [(Item, Int)],
+  item: Item,
+) -> Bool {
+  claim if is_permutation(changes, reordered) { result }
+
+  prove if is_permutation(changes, reordered) {
+    every other: Item { total_of(changes, other) == total_of(reordered, other) }
+  }
+
+  prove if is_permutation(changes, reordered) {
+    map.asks_for(other => total_of(changes, other))
+      == map.asks_for(other => total_of(reordered, other))
+  }
+
+  var first = copy map, second = copy map
+  is_first_accepted = {
+    _ = first.apply(changes)
+    true
+  } catch _ {
+    false
+  }
+
+  is_second_accepted = {
+    _ = second.apply(reordered)
+    true
+  } catch _ {
+    false
+  }
+
+  is_first_accepted == is_second_accepted and first.in_stock(item) == second.in_stock(item)
+}
+
 // `at` reads and edits the value that `get` returns, and nothing else.
 pub fn edit_in_place<Item: Key + Ordered + Copy + Owned>(
   edit map: IngredientMap<Item, Int>,
@@ -201,6 +270,7 @@ pub fn edit_in_place<Item: Key + Ordered + Copy + Owned>(
   claim every other: Bag<Item> { other == needs or map.get(other) == (old map).get(other) }
   claim every item: Item { map.in_stock(item) == (old map).in_stock(item) }
   claim every other: Bag<Item> { map.planned_count(other) == (old map).planned_count(other) }
+  claim every item: Item { map.capacity(item) == (old map).capacity(item) }
 
   replace(edit map.at(needs), value)
 }
@@ -215,6 +285,7 @@ pub fn edit_if_there<Item: Key + Ordered + Copy + Owned>(
   claim every other: Bag<Item> { other == needs or map.get(other) == (old map).get(other) }
   claim every item: Item { map.in_stock(item) == (old map).in_stock(item) }
   claim every other: Bag<Item> { map.planned_count(other) == (old map).planned_count(other) }
+  claim every item: Item { map.capacity(item) == (old map).capacity(item) }
 
   if edit map.get(needs) is some(stored) { stored = value }
 }
@@ -260,6 +331,9 @@ fn use_map<Item: Key + Ordered + Copy + Owned>(item: Item) {
     make_planned(edit map, needs, 0)
     take_extra(edit map, needs)
     map.set_capacity(item, 1)
+    overfill(edit map, [], item)
+    raise_only_unlimited(edit map, [])
+    _ = reorder(map, [], [], item)
   } catch _ {}
 
   map.remove(needs)

@@ -53,8 +53,26 @@ pub fn Supply.is_a_shortfall<Item: Key + Ordered + Copy + Owned, V: Owned>(
   item: read Item,
   catalog: Catalog<Item, V>,
 ) -> Bool {
+  proved require added.count(item) > 0
+  claim result == any needs: Bag<Item> {
+    catalog.entries.has(needs) and @levels.is_short_by(added, needs)
+  }
+
   level = @levels.count(item).checked_add(added.count(item)) else return false
-  for id in catalog.thresholds.between(item, level - 1, level) {
+  candidates = catalog.thresholds.between(item, level - 1, level)
+  prove every needs: Bag<Item> {
+    if catalog.id_of(needs) is some(id) and needs.count(item) == level {
+      catalog.thresholds.has(item, level, id) and candidates.has(id)
+    }
+  }
+
+  for at, id in candidates {
+    invariant every needs: Bag<Item> {
+      if catalog.id_of(needs) is some(found) and candidates[..at].has(found) {
+        not @levels.is_short_by(added, needs)
+      }
+    }
+
     if @levels.lacks_exactly(added, catalog.key_of(id)) { return true }
   }
 

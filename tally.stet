@@ -28,12 +28,16 @@ pub fn Tally.to_bag(self) -> Bag<Item> {
 // Whether the bag has the same count of every item. The work is bounded by the size of the bag,
 // since the search of the tally stops at the first item that the bag doesn't have.
 pub fn Tally.matches(self, items: Bag<Item>) -> Bool {
+  claim result == every item: Item { items.count(item) == @count(item) }
+
   items.portions().all(portion => @count(portion.item) == portion.count)
     and @counts.all((item, _) => items.count(item) > 0)
 }
 
 // Whether `added` is just what there's too little of to cover `needs`.
 pub fn Tally.lacks_exactly(self, added: Bag<Item>, needs: Bag<Item>) -> Bool {
+  claim result == @is_short_by(added, needs)
+
   added.portions().all(portion => needs.count(portion.item) - @count(portion.item) == portion.count)
     and needs.portions()
       .all(portion => portion.count - @count(portion.item) <= added.count(portion.item))
@@ -47,11 +51,15 @@ pub fn Tally.after(
   capacities: Capacities<Item> = Capacities.new(),
 ) -> List<(Item, Int)> fails CountError<Item> {
   claim fails == any item: Item {
-    not 0 <= @count(item) + total_of(changes, item) <= Int.max_value()
+    not 0 <= @count(item) + total_of(changes, item) <= capacities.ceiling(item, @count(item))
   }
 
   claim if fails error {
-    is_first_fault(error, item => @count(item) + total_of(changes, item))
+    is_first_fault(
+      error,
+      item => @count(item) + total_of(changes, item),
+      item => capacities.ceiling(item, @count(item)),
+    )
   }
 
   claim if succeeds {
@@ -66,7 +74,9 @@ pub fn Tally.after(
   levels.reserve(sums.size)
   for at, sum in sums {
     invariant levels.size == at and every i in 0..at {
-      levels[i].0 == sums[i].0 and 0 <= levels[i].1 == @count(sums[i].0) + sums[i].1
+      levels[i].0 == sums[i].0
+        and 0 <= levels[i].1 == @count(sums[i].0) + sums[i].1
+        and levels[i].1 <= capacities.ceiling(sums[i].0, @count(sums[i].0))
     }
 
     (item, total) = sum
@@ -74,7 +84,7 @@ pub fn Tally.after(
     // The earlier items were all in range, so this one is the first that can be at fault.
     prove every other: Item {
       if other < item {
-        0 <= @count(other) + total_of(changes, other) <= Int.max_value()
+        0 <= @count(other) + total_of(changes, other) <= capacities.ceiling(other, @count(other))
       }
     }
 
@@ -91,6 +101,13 @@ pub fn Tally.after(
 // Whether there's at least as much of every item as the bag has.
 pub spec fn Tally.covers(self, needs: Bag<Item>) -> Bool {
   every portion in needs.portions() { @count(portion.item) >= portion.count }
+}
+
+// Whether `lacks` has just as much of each item as it would take to cover `needs`.
+pub spec fn Tally.is_short_by(self, lacks: Bag<Item>, needs: Bag<Item>) -> Bool {
+  every item: Item {
+    lacks.count(item) == max(needs.count(item) - @count(item), 0)
+  }
 }
 
 // Whether the items that are named have these levels, and the others are as they were before.
@@ -111,13 +128,14 @@ pub spec fn are_levels<Item: Key + Ordered + Copy + Owned>(levels: [(Item, Int)]
 pub spec fn is_first_fault<Item: Key + Ordered + Copy + Owned>(
   error: CountError<Item>,
   level_of: fn(Item) -> Int,
+  ceiling_of: fn(Item) -> Int,
 ) -> Bool {
   (named, is_out_of_range) = match error {
     :negative(item) => (item, level_of(item) < 0)
-    :too_large(item) => (item, level_of(item) > Int.max_value())
+    :too_large(item) => (item, level_of(item) > ceiling_of(item))
   }
 
   is_out_of_range and every item: Item {
-    if item < named { 0 <= level_of(item) <= Int.max_value() }
+    if item < named { 0 <= level_of(item) <= ceiling_of(item) }
   }
 }

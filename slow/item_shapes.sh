@@ -21,8 +21,18 @@ fn works<Item: Key + Ordered + Copy + Owned>(a: Item, b: Item) -> Bool {
   kit = Bag.of([(b, 1), (a, 2)])
   var kits = IngredientMap<Item, Text>.new()
   kits.put(kit, "kit")
+  kits.set_capacity(a, 1)
+  kits.set_capacity(b, 0)
+  kits.clear_capacity(b)
   _ = kits.apply([(b, 1), (a, 1)])
-  kits.near_misses().size == 1
+  is_refused = {
+    _ = kits.adjust(a, 2)
+    false
+  } catch :too_large(_) { true }
+
+  is_refused
+    and kits.capacity(a) == 1
+    and kits.near_misses().size == 1
     and kits.add_stock(kits.shortfall(kit)).now_possible == kits.keys()
     and kits.stock() == Bag.of_items([a, b, a])
     and kits.possible() == [kit]

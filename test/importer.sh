@@ -45,7 +45,9 @@ type Workshop = IngredientMap<Part, Kit>
 
 // This relies on the package's claims, so the release proves them again for these types.
 fn buy_parts_for(edit workshop: Workshop, needs: Bag<Part>) {
-  claim succeeds and workshop.is_possible(needs) == workshop.has(needs)
+  claim workshop.is_possible(needs) == workshop.has(needs)
+  claim if workshop.has(needs) { succeeds }
+  claim if every part: Part { workshop.capacity(part) is none } { succeeds }
 
   _ = workshop.add_stock(workshop.shortfall(needs))
 }
