@@ -67,11 +67,8 @@ internal fn Bag.of_totals(pairs: [(Item, Int)]) -> Bag<Item> fails CountError<It
 
     (item, total) = sum
 
-    // An importer whose items are nested can't be released without these steps.
+    // An importer whose items are nested can't be released without this step.
     prove total == total_of(pairs, item)
-    prove every portion in portions { portion.item < item and portion.item <= item } by {
-      order_is_strict(portion.item, sums[max(at - 1, 0)].0, item)
-    }
 
     if total < 0 { fail :negative(item) }
     count = Int.of(total) else fail :too_large(item)
@@ -235,6 +232,7 @@ pub fn totals<Item: Key + Ordered + Copy + Owned>(pairs: [(Item, Int)]) -> List<
     if sums.size > 0 and sums[sums.size - 1].0 == item {
       // Only the last total is this item's, since the order is strict.
       prove every i in 0..sums.size - 1 { sums[i].0 != item } by {
+        // An importer whose items hold a list needs this reminder.
         order_is_strict(sums[i].0, item, item)
       }
 

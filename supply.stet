@@ -111,6 +111,7 @@ pub fn Supply.move_to<Item: Key + Ordered + Copy + Owned, V: Owned>(
 
   spec lowest = @levels
   for at, level in levels {
+    // What's been reported is right at each point, as it was during the falls.
     invariant moves.is_net_difference(old @levels, @levels, catalog)
 
     // The items so far have reached their levels.
@@ -124,6 +125,7 @@ pub fn Supply.move_to<Item: Key + Ordered + Copy + Owned, V: Owned>(
     spec previous = @levels
     if level.1 > @levels.count(level.0) { @set_level(level.0, level.1, catalog, edit moves) }
 
+    // A rise rules no entry out.
     prove every needs: Bag<Item> {
       if previous.covers(needs) { @levels.covers(needs) }
     }
