@@ -2,6 +2,7 @@
 
 ## Open questions
 - **Should a capacity refuse a reported shortfall, or the shopping list?** The capacity ticket refuses any rise above a capacity. But SPEC.md says that adding a reported shortfall *always* makes its entry possible (rule 2), rule 11 says as much of the shopping list, and the ticket names neither. They clash when an entry or the plan needs more of an item than its capacity: with room for 2 eggs and none in stock, an omelet lacks 3. The older rules are kept, on just those changes (rule 17), so those 3 eggs go in, while 4, or 3 and some jam, don't. The alternative is to refuse those too, and have rules 2 and 11 say "if it fits". That would also do away with the last sentence of rule 7.
+- **May an older program's own claim need an edit?** Its calls compile as before. But if it claims that an addition succeeds on any map, as in "the shortfall of any bag can be added, entry or not", a capacity makes that false, and its release is rejected until the claim allows for one. The program in test/importer.sh was one. No way of adding capacities to the map avoids that.
 
 ## Rules that must always hold
 1. An entry is listed as possible exactly when the stock covers every quantity in its key.

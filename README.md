@@ -1,5 +1,5 @@
 # ingredients
-A map whose keys are counted bags, for recipes, assembly kits or words made from letter tiles. Store each entry under what it needs, and adjust a stock of items. The map keeps a live list of the entries that the stock covers and of those that fall just short, and each stock change reports what it made possible or impossible. Plan several entries at once, and it also keeps a shopping list, and a list of what could be made on top of the plan.
+A map whose keys are counted bags, for recipes, assembly kits or words made from letter tiles. Store each entry under what it needs, and adjust a stock of items. The map keeps a live list of the entries that the stock covers and of those that fall just short, and each stock change reports what it made possible or impossible. Plan several entries at once, and it also keeps a shopping list, and a list of what could be made on top of the plan. Give an item a capacity, and it refuses more than there's room for.
 
 Add it to a project with `stet add PATH/TO/THIS/FOLDER kitchen/ingredients`, and then:
 
@@ -24,6 +24,11 @@ fn main() {
   _ = cookbook.add_stock(cookbook.shopping_list())
   _ = cookbook.make(pancakes, 3)
   Console.print("{cookbook.stock()} left")  // 250 flour left
+
+  cookbook.set_capacity("egg", 12)
+  _ = cookbook.adjust("egg", 600) catch error {
+    Console.print("{error}")  // the count of egg would be too large
+  }
 }
 ```
 demo/ has two longer programs, one for recipes and one for letter tiles.
@@ -54,7 +59,22 @@ Bags can be compared, sorted and printed, and are cheap to copy. They sort by th
 | `shortfall(needs)` | Returns what the stock lacks for any bag. |
 | `times(needs)` | Says how many times any bag could be made: `:up_to(n)`, or `:unlimited` for the empty bag. |
 
-A stock change fails with a `CountError`, and changes nothing, if an item would end up `:negative(item)` or `:too_large(item)` for an Int. Only a batch's total for each item counts, so it may dip below zero on the way. Lists of entries come in no particular order.
+A stock change fails with a `CountError`, and changes nothing, if an item would end up `:negative(item)` or `:too_large(item)` for an Int or for its capacity. Only a batch's total for each item counts, so it may dip below zero on the way. Lists of entries come in no particular order.
+
+## Capacities
+Any item can have a capacity, whether or not it's in stock or in a key. It has none at first, and keeps one until that's changed or cleared.
+
+| Call | What it does |
+|-|-|
+| `set_capacity(item, capacity)` | Sets or changes a capacity, with no report. Zero is allowed. Less fails with the `CapacityError` `:negative(item)`, and changes nothing. |
+| `clear_capacity(item)` | Leaves the item with none. |
+| `capacity(item)` | Returns the capacity, or none. |
+
+A stock change is refused as `:too_large(item)` if its total for an item would raise that above its capacity. Reaching it exactly is fine. A capacity may be set below what's in stock, which takes nothing away, and the item may then stay as it is or fall. So a capacity never blocks `take_stock` or `make`.
+
+**A shortfall and the shopping list can always be added, even above a capacity.** That goes for a change whose totals are exactly what one of the entries lacks at the time, or exactly the shopping list, whichever call makes it. With room for 2 eggs and none in stock, the 3 that an omelet lacks go in if it lacks nothing else, while 4, or 3 and some jam, don't. A part of a shortfall or of the list, and the shortfall of a bag that's no entry, are held to the capacities like any other change.
+
+If your program has a claim of its own that some other addition succeeds, that claim now has to allow for a capacity, as the one in test/importer.sh does.
 
 ## The plan
 Each entry has a planned count, at first zero. An item's *demand* is each key's quantity of it times that key's planned count, added up, and may exceed the stock. Its *spare stock* is its stock less its demand, or zero. An *extra* is an entry, planned or not, whose key the spare stock covers.
@@ -75,19 +95,22 @@ Possible entries, near misses, shortfalls and `times` go by the whole stock. An 
 If your program is from before there were plans, note that a `Report` has gained two lists. `==` compares those too, and a pattern that names only the old two needs a `..` after them.
 
 ## Speed
-For each item, the map orders the entries by the amount that they need, so a change to the stock or the plan takes a search and then a step for each threshold that the stock or the spare stock crosses, from before the change to after it. Listing takes time only for what's listed, and `put` and `remove` only for the key that they're given, though removing a planned entry also costs what dropping it from the plan would. As with any hash table, a call now and then also pays for one to grow. bench/main.stet fills a map with a million entries of six items each. On our machine that program took about 410 MB, 4 µs for a `put` or a `remove`, and 5 µs for a stock change that crosses some 60 thresholds. It plans nothing. Planning all of those entries in one batch took 2 s, and making one then took under 2 µs.
+For each item, the map orders the entries by the amount that they need, so a change to the stock or the plan takes a search and then a step for each threshold that the stock or the spare stock crosses, from before the change to after it. Listing takes time only for what's listed, and `put` and `remove` only for the key that they're given, though removing a planned entry also costs what dropping it from the plan would. A stock change looks up the capacities of just the items that it raises. If one would be passed, it also reads the keys of the entries that need exactly the amount which that item would reach, to see if the change is a shortfall. With a million such entries, a refusal took 75 ms, and with none, well under 1 µs. As with any hash table, a call now and then also pays for one to grow. bench/main.stet fills a map with a million entries of six items each. On our machine that program took about 410 MB, 4 µs for a `put` or a `remove`, and 5 µs for a stock change that crosses some 60 thresholds. It plans nothing. Planning all of those entries in one batch took 2 s, and making one then took under 2 µs.
 
 ## What's proved
 - An entry is listed as possible, once, exactly when the stock covers every quantity in its key, which is exactly when `take_stock` accepts that key. It's listed as a near miss, once, exactly when it's short of one to `near_limit` items.
-- Adding a reported shortfall to the stock is never refused, and makes that entry possible. Nothing less would.
+- Adding an entry's reported shortfall to the stock is never refused, whatever the capacities, and makes that entry possible. Nothing less would.
 - A stock change, a plan change and `make` report each entry that ends up on the other side, once, and no others. That goes for what's possible, and for the extras.
-- A stock change moves each item by its total. It's refused exactly when one would go out of range, and then changes nothing. The error names the first such item in the items' own order, and says which way it would go.
+- A stock change moves each item by its total. Unless it's exactly an entry's shortfall or the shopping list, it's refused exactly when one would go out of range or rise above its capacity, and then changes nothing. The error names the first such item in the items' own order, and says which way it would go.
+- An item only ever rises above its capacity to the very amount that an entry or the plan needs. The order of a batch's changes affects neither whether it's accepted nor the stock that it leaves.
+- Capacities make no difference to whether `take_stock` or `make` is accepted, or a batch that raises no item that has one.
+- An item has no capacity at first. `set_capacity` is refused exactly when the capacity is negative, and then changes nothing. Otherwise it and `clear_capacity` change just that item's capacity, and no other call changes any.
 - A bag holds the counts that it was given, and is empty exactly when they're all zero. Two bags are the same key exactly when their counts are the same, whatever their order. If `Bag.of` fails, it names an item that's at fault.
 - The stock is enough for the number of times that's reported, and not for one more. Each `take_stock` of that bag lowers the number by one, and is refused at zero.
 - `put`, `remove` and an edit through `get` or `at` leave the other entries and the stock alone. `keys()` lists each entry once, and `size()` counts them.
 - An item's demand is its total over the plan. Only entries are planned, and `plan()` lists each planned one once, with its count.
 - A plan change moves each planned count by its total, and leaves the stock alone. `make` lowers the stock and that one planned count by just what it should. Each is refused exactly as described above, with that error, and then changes nothing.
-- Adding the shopping list to the stock is never refused, and empties the list. Nothing less would. The whole plan can be made exactly when the list is empty, however it's split up and put in order.
+- Adding the shopping list to the stock is never refused, whatever the capacities, and empties the list. Nothing less would. The whole plan can be made exactly when the list is empty, however it's split up and put in order.
 - An entry is listed as an extra, once, exactly when the spare stock covers its key, which is exactly when `take_stock` accepts that key and leaves the shopping list as it was. The spare stock is enough for the `spare_times` that's reported, and not for one more.
 - `make` changes neither the shopping list nor the spare stock.
 - An ordinary stock change, `put` and an edit through `get` or `at` leave the plan alone. `remove` drops only its own entry from it.
@@ -100,9 +123,9 @@ For each item, the map orders the entries by the amount that they need, so a cha
 - None of them is about speed.
 
 ### Only tested
-- That a stock change, a plan change and `make` do no work for other entries whose threshold isn't crossed, or for the rest of the stock or the plan, that `put` and `remove` do no more than Speed says, and that `possible()`, `near_misses()`, `extras()`, `keys()`, `plan()`, `stock()` and `shopping_list()` work only on what they list. tests/work.tests counts the steps of each, for Int items, and compares small maps with large ones.
+- That a stock change, a plan change and `make` do no work for other entries whose threshold isn't crossed, or for the rest of the stock, the plan or the capacities, that `put` and `remove` do no more than Speed says, and that `possible()`, `near_misses()`, `extras()`, `keys()`, `plan()`, `stock()` and `shopping_list()` work only on what they list. tests/work.tests counts the steps of each, for Int items, and compares small maps with large ones.
 - Printing, and the order that bags sort in.
-- That another project can add the package and release it. Its release repeats some of the proofs for its own item type, so this could fail for one that hasn't been tried. test/importer.sh tries the example above, records and lists. slow/item_shapes.sh, which the gate doesn't run, tries the plan too, with bytes, arrays, bags and nested items.
+- That another project can add the package and release it. Its release repeats some of the proofs for its own item type, so this could fail for one that hasn't been tried. test/importer.sh tries the example above, records and lists. slow/item_shapes.sh, which the gate doesn't run, tries the plan and capacities too, with bytes, arrays, bags and nested items.
 
 The tests also compare the whole map with a plain model, on generated steps, and with a full scan of thousands of entries. The times and the memory under Speed were measured by hand.
 

@@ -24,7 +24,8 @@ sed -n '/^```stet$/,/^```$/p' README.md | grep -v '^```' | expect_release readme
 2 times
 omelet lacks 10 butter
 buy 2 egg
-250 flour left'
+250 flour left
+the count of egg would be too large'
 
 # A program with items and values of its own types, and a claim of its own.
 expect_release kits '2 kits: hook, shelf
