@@ -1,6 +1,5 @@
 // Compares the map with a plain model, which works everything out afresh from the spec's words.
 
-import arrays
 import ingredients { Bag, CountError, IngredientMap, MakeError, PlanError, Report, Times }
 import random
 
@@ -119,7 +118,8 @@ fn expect_refusal<E: Equal>(expected: E, call: fn() -> Report<Int> fails E) {
 
 fn Model.refusal_to_stock(self, stock: Counts) -> CountError<Int>? {
   // Adding a shortfall, or the shopping list, always works.
-  added = arrays.map([0, 1, 2], item => stock[item] - @stock[item])
+  var added = [0; 3]
+  for item in 0..3 { added[item] = stock[item] - @stock[item] }
   if (@entries.keys() + [@demand()]).any(needs => @lacks(needs) == added) { return none }
 
   for item, count in stock {
