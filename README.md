@@ -1,5 +1,5 @@
 # ingredients
-A map whose keys are counted bags, for recipes, assembly kits or words made from letter tiles. Store each entry under what it needs, and adjust a stock of items. The map keeps a live list of the entries that the stock covers and of those that fall just short, and each stock change reports what it made possible or impossible. Plan several entries at once, and it also keeps a shopping list, and a list of what could be made on top of the plan. Give an item a capacity, and it refuses more than there's room for.
+A map whose keys are counted bags, for recipes, assembly kits or words made from letter tiles. Store each entry under what it needs, and adjust a stock of items. The map keeps a live list of the entries that the stock covers and of those that fall just short, and each stock change reports what it made possible or impossible. Plan several entries at once, and it also keeps a shopping list, and a list of what could be made on top of the plan. Give an item a capacity, and it refuses more than there's room for, unless that's exactly an entry's shortfall or the shopping list.
 
 Add it to a project with `stet add PATH/TO/THIS/FOLDER kitchen/ingredients`, and then:
 
@@ -98,36 +98,37 @@ If your program is from before there were plans, note that a `Report` has gained
 For each item, the map orders the entries by the amount that they need, so a change to the stock or the plan takes a search and then a step for each threshold that the stock or the spare stock crosses, from before the change to after it. Listing takes time only for what's listed, and `put` and `remove` only for the key that they're given, though removing a planned entry also costs what dropping it from the plan would. A stock change looks up the capacities of just the items that it raises. If one would be passed, it also reads the keys of the entries that need exactly the amount which that item would reach, to see if the change is a shortfall. With a million such entries, a refusal took 75 ms, and with none, well under 1 µs. As with any hash table, a call now and then also pays for one to grow. bench/main.stet fills a map with a million entries of six items each. On our machine that program took about 410 MB, 4 µs for a `put` or a `remove`, and 5 µs for a stock change that crosses some 60 thresholds. It plans nothing. Planning all of those entries in one batch took 2 s, and making one then took under 2 µs.
 
 ## What's proved
-- An entry is listed as possible, once, exactly when the stock covers every quantity in its key, which is exactly when `take_stock` accepts that key. It's listed as a near miss, once, exactly when it's short of one to `near_limit` items.
-- Adding an entry's reported shortfall to the stock is never refused, whatever the capacities, and makes that entry possible. Nothing less would.
-- A stock change, a plan change and `make` report each entry that ends up on the other side, once, and no others. That goes for what's possible, and for the extras.
-- A stock change moves each item by its total. Unless it's exactly an entry's shortfall or the shopping list, it's refused exactly when one would go out of range or rise above its capacity, and then changes nothing. The error names the first such item in the items' own order, and says which way it would go.
-- An item only ever rises above its capacity to the very amount that an entry or the plan needs. The order of a batch's changes affects neither whether it's accepted nor the stock that it leaves.
-- Capacities make no difference to whether `take_stock` or `make` is accepted, or a batch that raises no item that has one.
+- An entry is listed as possible, once, exactly when the stock covers every quantity in its key, which is exactly when `take_stock` accepts that key. It's listed as a near miss, once, exactly when it's short of one to `near_limit` different items.
+- Adding an entry's current shortfall to the stock, in one call, is never refused, whatever the capacities, and makes that entry possible. Nothing less would.
+- A stock change, a plan change and `make` report each entry that became or stopped being possible, or an extra. Each is on its list once, and no other entry is.
+- A stock change moves each item by its total. It's refused exactly when an item would fall below zero, be too large for an Int or rise above its capacity, except that an entry's shortfall and the shopping list are always accepted. A refused change changes nothing, and its error names the first such item in the items' own order, as `:negative` or `:too_large`.
+- If an item rises above its capacity, it ends at the very amount that an entry or the plan needs. Capacities don't limit keys or the plan, so that can be any amount.
+- The order of a batch's stock changes affects neither whether it's accepted nor the stock that it leaves.
+- A capacity never blocks `take_stock` or `make`, or a batch that doesn't raise that item.
 - An item has no capacity at first. `set_capacity` is refused exactly when the capacity is negative, and then changes nothing. Otherwise it and `clear_capacity` change just that item's capacity, and no other call changes any.
 - A bag holds the counts that it was given, and is empty exactly when they're all zero. Two bags are the same key exactly when their counts are the same, whatever their order. If `Bag.of` fails, it names an item that's at fault.
 - The stock is enough for the number of times that's reported, and not for one more. Each `take_stock` of that bag lowers the number by one, and is refused at zero.
 - `put`, `remove` and an edit through `get` or `at` leave the other entries and the stock alone. `keys()` lists each entry once, and `size()` counts them.
 - An item's demand is its total over the plan. Only entries are planned, and `plan()` lists each planned one once, with its count.
-- A plan change moves each planned count by its total, and leaves the stock alone. `make` lowers the stock and that one planned count by just what it should. Each is refused exactly as described above, with that error, and then changes nothing.
-- Adding the shopping list to the stock is never refused, whatever the capacities, and empties the list. Nothing less would. The whole plan can be made exactly when the list is empty, however it's split up and put in order.
+- A plan change moves each planned count by its total, and leaves the stock alone. `make(needs, times)` takes the key from the stock that many times, and lowers just that entry's planned count by as many. Each is refused exactly as described above, with that error, and then changes nothing.
+- Adding the current shopping list to the stock, in one call, is never refused, whatever the capacities, and empties the list. Nothing less would. The whole plan can be made exactly when the list is empty, however it's split up and put in order.
 - An entry is listed as an extra, once, exactly when the spare stock covers its key, which is exactly when `take_stock` accepts that key and leaves the shopping list as it was. The spare stock is enough for the `spare_times` that's reported, and not for one more.
 - `make` changes neither the shopping list nor the spare stock.
 - An ordinary stock change, `put` and an edit through `get` or `at` leave the plan alone. `remove` drops only its own entry from it.
-- The search for crossed thresholds returns those and no others.
+- When an item's stock moves from one amount to another, the search for crossed thresholds finds just the entries for which one amount is enough and the other isn't.
 
 ### Where the proofs stop
 - **They're for particular types.** Each is checked for items that are an Int, a Char, a Text, a `(Text, Int)` tuple, a record of a Text and an Int, a record of a Text and a list of them, and a bag of Texts, with Int values. To have a rule proved for your own types, put a claim on a function of yours that calls the package, as the program in test/importer.sh does.
 - **The list of claims shows fewer types than are proved.** `stet prove` checks each program here for the types that it uses, and proved.stet uses all seven, but `--list-claims` names just one program's. To see the others, name a function, as in `stet prove ingredients.stet apply`.
-- They're about calls that return, and they assume the claims of Stet's own libraries.
+- They say nothing about a call that panics or never ends, and they assume the claims of Stet's own libraries.
 - None of them is about speed.
 
 ### Only tested
 - That a stock change, a plan change and `make` do no work for other entries whose threshold isn't crossed, or for the rest of the stock, the plan or the capacities, that `put` and `remove` do no more than Speed says, and that `possible()`, `near_misses()`, `extras()`, `keys()`, `plan()`, `stock()` and `shopping_list()` work only on what they list. tests/work.tests counts the steps of each, for Int items, and compares small maps with large ones.
 - Printing, and the order that bags sort in.
-- That another project can add the package and release it. Its release repeats some of the proofs for its own item type, so this could fail for one that hasn't been tried. test/importer.sh tries the example above, records and lists. slow/item_shapes.sh, which the gate doesn't run, tries the plan and capacities too, with bytes, arrays, bags and nested items.
+- That another project can add the package and release it. Its release repeats some of the proofs for its own item type, so this could fail for one that hasn't been tried, and does for the tuple `(Int, ())`. test/importer.sh tries the example above, records and lists. slow/item_shapes.sh, which the gate doesn't run, tries the plan and capacities too, with bytes, arrays, bags and nested items.
 
 The tests also compare the whole map with a plain model, on generated steps, and with a full scan of thousands of entries. The times and the memory under Speed were measured by hand.
 
 ### Checked at run time
-That `at` is given a key of the map, and some of the map's own indexes and counts. So a program that calls the package can say `must only panic explicitly`, but not `must not panic`.
+That `at` is given a key of the map, that `near_limit` is a `Size` (0 to 2^56), and some of the map's own indexes and counts. So a program that calls the package can say `must only panic explicitly`, but not `must not panic`.
