@@ -1,6 +1,6 @@
 // Gives a small kitchen's items capacities, as an importer would.
 
-import ingredients { CapacityError, CountError, Report }
+import ingredients { Bag, CapacityError, CountError, Report }
 import ./sample { Kitchen, bag, kitchen, kitchen_with_menu, most, omelet, pancakes, sorted, toast }
 
 test "any item's capacity can be set, changed and cleared" {
@@ -161,4 +161,79 @@ test "the shopping list can be added even if there's no room for it, but only wh
   _ = map.add_stock(list)
   expect map.add_stock(list) fails :too_large("egg")
   _ = map.make(omelet(), 2)
+}
+
+// There's room for 12 egg, and the shopping list is 20 butter and 9 egg.
+fn kitchen_with_shopping() -> Kitchen {
+  var map = kitchen()
+  map.set_capacity("egg", 12)
+  _ = map.change_plan([(omelet(), 5)]) catch _ { never }
+  map
+}
+
+test "the shopping can be put away item by item, but only in the amounts on the list" {
+  var map = kitchen_with_shopping()
+  expect map.shopping_list() == bag([("butter", 20), ("egg", 9)])
+  expect map.adjust("egg", 8) fails :too_large("egg")
+  expect map.adjust("egg", 10) fails :too_large("egg")
+  _ = map.adjust("egg", 9)
+  expect map.in_stock("egg") == 15
+  expect map.adjust("egg", 1) fails :too_large("egg")
+  _ = map.adjust("butter", 20)
+  expect map.shopping_list().is_empty()
+}
+
+test "an item that's allowed its rise isn't at fault, whatever else the batch holds" {
+  var map = kitchen_with_shopping()
+  map.set_capacity("butter", 40)
+  expect map.apply([("butter", 20), ("egg", 10)]) fails :too_large("egg")
+  expect map.apply([("butter", 21), ("egg", 9)]) fails :too_large("butter")
+  expect map.apply([("egg", 9), ("flour", -1001)]) fails :negative("flour")
+  _ = map.apply([("egg", 9), ("butter", 20), ("bread", 1)])
+  expect map.stock() == bag([("bread", 5), ("butter", 50), ("egg", 15), ("flour", 1000)])
+}
+
+fn cake() -> Bag<Text> { bag([("egg", 8), ("jam", 1)]) }
+
+test "a shortfall can be added item by item, though there's room for none of it" {
+  var map = kitchen()
+  map.set_capacity("egg", 6)
+  map.set_capacity("jam", 0)
+  map.put(cake(), "cake")
+  expect map.shortfall(cake()) == bag([("egg", 2), ("jam", 1)])
+  expect map.adjust("egg", 1) fails :too_large("egg")
+  expect map.adjust("jam", 2) fails :too_large("jam")
+  expect map.apply([("egg", 5), ("egg", -3)]) == Report {}
+  expect map.adjust("jam", 1) == Report { now_possible: [cake()], now_extra: [cake()] }
+}
+
+test "a rise above a capacity goes by the entries and the plan at the time" {
+  meringue = bag([("egg", 8), ("sugar", 100)])
+  var map = kitchen()
+  map.set_capacity("egg", 6)
+  map.put(cake(), "cake")
+  map.put(meringue, "meringue")
+  map.remove(cake())
+  _ = map.adjust("egg", 2)
+  _ = map.adjust("egg", -2)
+  map.remove(meringue)
+  expect map.adjust("egg", 2) fails :too_large("egg")
+
+  _ = map.change_plan([(omelet(), 5)])
+  _ = map.change_plan([(omelet(), -1)])
+  expect map.adjust("egg", 9) fails :too_large("egg")
+  _ = map.adjust("egg", 6)
+  expect map.in_stock("egg") == 12
+}
+
+test "a rise to what's needed has no bound, and leaves the capacity as it was" {
+  var map = kitchen()
+  map.set_capacity("egg", 12)
+  _ = map.change_plan([(omelet(), 600)])
+  expect map.shopping_list() == bag([("butter", 5970), ("egg", 1794)])
+  _ = map.add_stock(map.shopping_list())
+  expect map.in_stock("egg") == 1800 and map.capacity("egg") == 12
+  _ = map.adjust("egg", -1)
+  expect map.adjust("egg", 2) fails :too_large("egg")
+  _ = map.adjust("egg", 1)
 }
