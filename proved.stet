@@ -6,6 +6,7 @@
 must only panic explicitly
 
 import ./bag { Bag, total_of }
+import ./catalog { are_distinct }
 import ./ingredients { IngredientMap }
 
 // Two bags are the same key exactly when they have the same count of every item.
@@ -119,6 +120,54 @@ pub fn shop<Item: Key + Ordered + Copy + Owned>(
   }
 
   _ = map.add_stock(added)
+}
+
+// The shopping can be put away one item at a time, in any order, whatever the capacities.
+pub fn unpack_shopping<Item: Key + Ordered + Copy + Owned>(
+  edit map: IngredientMap<Item, Int>,
+  order: [Item],
+) {
+  claim if are_distinct(order) {
+    succeeds and every item in order { map.shopping_list().count(item) == 0 }
+  }
+
+  list = map.shopping_list()
+  for at, item in order {
+    invariant every other: Item { map.demand(other) == (old map).demand(other) }
+    invariant if are_distinct(order) {
+      every other: Item {
+        map.in_stock(other)
+          == (old map).in_stock(other) + if order[..at].has(other) { list.count(other) } else { 0 }
+      }
+    }
+
+    _ = map.adjust(item, list.count(item))
+  }
+}
+
+// So can an entry's shortfall.
+pub fn unpack_shortfall<Item: Key + Ordered + Copy + Owned>(
+  edit map: IngredientMap<Item, Int>,
+  needs: Bag<Item>,
+  order: [Item],
+) {
+  require map.has(needs)
+  claim if are_distinct(order) {
+    succeeds and every item in order { map.shortfall(needs).count(item) == 0 }
+  }
+
+  lacks = map.shortfall(needs)
+  for at, item in order {
+    invariant map.has(needs)
+    invariant if are_distinct(order) {
+      every other: Item {
+        map.in_stock(other)
+          == (old map).in_stock(other) + if order[..at].has(other) { lacks.count(other) } else { 0 }
+      }
+    }
+
+    _ = map.adjust(item, lacks.count(item))
+  }
 }
 
 // However the whole plan is split up and put in order, it can all be made exactly when there's
@@ -320,6 +369,7 @@ fn use_map<Item: Key + Ordered + Copy + Owned>(item: Item) {
   edit_if_there(edit map, needs, 2)
   {
     _ = add_shortfall(edit map, needs)
+    unpack_shortfall(edit map, needs, [item])
     _ = add_what_is_lacking(edit map, 0)
     add_anything(edit map, needs, needs)
     make_listed(edit map, needs)
@@ -327,6 +377,7 @@ fn use_map<Item: Key + Ordered + Copy + Owned>(item: Item) {
     _ = (map.apply([]), map.adjust(item, 1), map.add_stock(needs), map.take_stock(needs))
     _ = (map.change_plan([(needs, 1)]), map.make(needs, 1))
     shop(edit map, needs)
+    unpack_shopping(edit map, [item])
     make_whole_plan(edit map, [])
     make_planned(edit map, needs, 0)
     take_extra(edit map, needs)

@@ -117,13 +117,11 @@ fn expect_refusal<E: Equal>(expected: E, call: fn() -> Report<Int> fails E) {
 }
 
 fn Model.refusal_to_stock(self, stock: Counts) -> CountError<Int>? {
-  // Adding a shortfall, or the shopping list, always works.
-  var added = [0; 3]
-  for item in 0..3 { added[item] = stock[item] - @stock[item] }
-  if (@entries.keys() + [@demand()]).any(needs => @lacks(needs) == added) { return none }
-
   for item, count in stock {
     if count < 0 { return :negative(item) }
+
+    // An item may always rise to exactly its demand, or to what some entry's key has of it.
+    if count == @demand()[item] or @entries.keys().any(needs => needs[item] == count) { continue }
     if count > @stock[item] and @capacities.get(item) is some(capacity) and count > capacity {
       return :too_large(item)
     }
@@ -301,6 +299,24 @@ test "the shopping list is just enough to make the whole plan, in any order" (
 
   make_each(edit map, orders)
   expect map.plan().is_empty()
+}
+
+// Nor does this ask the model what should be accepted.
+test "a shortfall or the shopping list can be added one item at a time, in any order" (
+  steps: List<Step>,
+  capacities: [Limit; 3],
+  seed: u8,
+) {
+  var map = IngredientMap<Int, u8>.new(), model = Model { near_limit: 1 }, rng = random.new(seed)
+  for step in steps { take_step(edit map, edit model, step) }
+  for item, capacity in capacities { map.set_capacity(item, capacity) }
+  for lacks in map.keys().map(needs => map.shortfall(needs)) + [map.shopping_list()] {
+    var whole = copy map, unpacked = copy map, portions = copy lacks.portions()
+    _ = whole.add_stock(lacks)
+    rng.shuffle(edit portions)
+    for portion in portions { _ = unpacked.adjust(portion.item, portion.count) }
+    expect unpacked.stock() == whole.stock()
+  }
 }
 
 fn make_each(edit map: IngredientMap<Int, u8>, orders: [Bag<Int>]) {
