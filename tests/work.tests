@@ -475,3 +475,19 @@ test "a change that a capacity refuses does no work for the rest of the shopping
   twins.expect_same_work((edit map) => map.set_capacity(bolt, 0))
   twins.expect_same_work((edit map) => { expect map.adjust(bolt, 2) fails :too_large(bolt) })
 }
+
+test "a refusal does no work for the entries that need the very amount that was refused" {
+  var twins = Twins { small: Workshop.new(), crowded: Workshop.new() }
+  twins.small.put(Bag.of([(0, 1), (1, 1)]), 1)
+  for n in 1..=crowd_size { twins.crowded.put(Bag.of([(0, 1), (n, 1)]), n) }
+  for item in [0, 1] {
+    twins.expect_same_work((edit map) => map.set_capacity(item, 0))
+  }
+
+  for changes in [[(0, 1), (1, 2)], [(0, 2), (1, 2)]] {
+    twins.expect_same_work((edit map) => { expect map.apply(changes) fails :too_large(_) })
+  }
+
+  expect twins.crowded.apply([(0, 1), (1, 2)]) fails :too_large(1)
+  expect twins.crowded.apply([(0, 2), (1, 2)]) fails :too_large(0)
+}
