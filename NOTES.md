@@ -1,9 +1,5 @@
 # Notes
 
-## Open questions
-- **Should a capacity refuse a reported shortfall, or the shopping list?** The capacity ticket refuses any rise above a capacity. But SPEC.md says that adding a reported shortfall *always* makes its entry possible (rule 2), rule 11 says as much of the shopping list, and the ticket names neither. They clash when an entry or the plan needs more of an item than its capacity: with room for 2 eggs and none in stock, an omelet lacks 3. The older rules are kept, on just those changes (rule 17), so those 3 eggs go in, while 4, or 3 and some jam, don't. The alternative is to refuse those too, and have rules 2 and 11 say "if it fits". That would also do away with the last sentence of rule 7.
-- **May an older program's own claim need an edit?** Its calls compile as before. But if it claims that an addition succeeds on any map, as in "the shortfall of any bag can be added, entry or not", a capacity makes that false, and its release is rejected until the claim allows for one. The program in test/importer.sh was one. No way of adding capacities to the map avoids that.
-
 ## Rules that must always hold
 1. An entry is listed as possible exactly when the stock covers every quantity in its key.
 2. Adding a reported shortfall to the stock always makes that entry possible, and nothing less would.
@@ -11,9 +7,9 @@
 4. Requirements match regardless of item order.
 5. The stock, planned counts and demands stay between zero and the largest Int, and anything that's refused changes nothing.
 6. An entry can be made as many times as the map says, and not once more.
-7. A change to the stock or the plan, or making an entry, touches only the entries that it names, and those whose threshold the stock or the spare stock crosses from before the change to after it. To tell whether it's a shortfall, a change that would take an item above its capacity may also read the entries that need exactly the amount it would reach, even if it's then refused.
+7. A change to the stock or the plan, or making an entry, touches only the entries that it names, and those whose threshold the stock or the spare stock crosses from before the change to after it. That holds whatever the capacities, and a refused change crosses none.
 8. Listing takes time only for what's listed, and `put` and `remove` only for their own key. Removing a planned entry may also cost what dropping it from the plan would.
-9. If several items of a batch would go out of range or rise above their capacity, the error names the first in the items' own order, whatever is wrong with it. A batch of plan changes names its first bad key in the bags' own order, and an item only if no key is bad.
+9. If several items of a batch are at fault, the error names the first in the items' own order, whatever is wrong with it. An item that rule 17 allows to rise isn't at fault. A batch of plan changes names its first bad key in the bags' own order, and an item only if no key is bad.
 10. An item's demand is the total over the plan of each key's quantity times its planned count. Only entries are planned.
 11. After the shopping list is added to the stock, the whole plan can be made, in any order. Nothing less would do.
 12. An entry is listed as an extra exactly when the spare stock covers its key, so taking an extra's key from the stock never adds to the shopping list.
@@ -21,7 +17,7 @@
 14. An ordinary stock change never alters the plan, and is never refused because of it.
 15. With nothing planned, the million-entry benchmark takes at most half as much time and memory again as it did before there were plans.
 16. A stock change that would raise an item above its capacity is refused as too large, except as in rule 17. Only an item's total in a batch is held against its capacity, so the order of the changes never matters.
-17. A capacity never refuses a change whose totals are exactly an entry's shortfall, or exactly the shopping list, as they stand at the time.
+17. An item may rise above its capacity to exactly its demand, or to exactly the quantity that some entry's key has of it, and to nothing else. That goes by the entries and the plan at the time, whatever else the batch holds or the entry lacks. So an entry's shortfall or the shopping list can always be added, whole or one item at a time in any order.
 18. A capacity never stops anything from being taken out of the stock, or a planned entry from being made. An item that's above its capacity may stay as it is or fall.
 19. A capacity is zero or more. Setting or clearing one changes nothing else, and nothing else changes a capacity.
 20. A stock change does no work for the capacities of items that it doesn't name.

@@ -1,5 +1,5 @@
 # ingredients
-A map whose keys are counted bags, for recipes, assembly kits or words made from letter tiles. Store each entry under what it needs, and adjust a stock of items. The map keeps a live list of the entries that the stock covers and of those that fall just short, and each stock change reports what it made possible or impossible. Plan several entries at once, and it also keeps a shopping list, and a list of what could be made on top of the plan. Give an item a capacity, and it refuses more than there's room for, unless that's exactly an entry's shortfall or the shopping list.
+A map whose keys are counted bags, for recipes, assembly kits or words made from letter tiles. Store each entry under what it needs, and adjust a stock of items. The map keeps a live list of the entries that the stock covers and of those that fall just short, and each stock change reports what it made possible or impossible. Plan several entries at once, and it also keeps a shopping list, and a list of what could be made on top of the plan. Give an item a capacity, and it refuses more than there's room for, unless that's exactly what an entry or the plan needs.
 
 Add it to a project with `stet add PATH/TO/THIS/FOLDER kitchen/ingredients`, and then:
 
@@ -72,7 +72,7 @@ Any item can have a capacity, whether or not it's in stock or in a key. It has n
 
 A stock change is refused as `:too_large(item)` if its total for an item would raise that above its capacity. Reaching it exactly is fine. A capacity may be set below what's in stock, which takes nothing away, and the item may then stay as it is or fall. So a capacity never blocks `take_stock` or `make`.
 
-**A shortfall and the shopping list can always be added, even above a capacity.** That goes for a change whose totals are exactly what one of the entries lacks at the time, or exactly the shopping list, whichever call makes it. With room for 2 eggs and none in stock, the 3 that an omelet lacks go in if it lacks nothing else, while 4, or 3 and some jam, don't. A part of a shortfall or of the list, and the shortfall of a bag that's no entry, are held to the capacities like any other change.
+**An entry's shortfall and the shopping list can always be added, even above a capacity,** whole or one item at a time in any order. An item may rise above its capacity to exactly its demand, or to exactly the quantity that some entry's key has of it. That goes by the entries and the plan at the time, whatever else the batch holds or the entry lacks. With room for 2 eggs and none in stock, the 3 that an omelet needs go in, alone or with some jam, while 4 don't. The amount has no bound and there's no warning, so compare `in_stock` with `capacity` if you need to know. The shortfall of a bag that's no entry is held to the capacities like any other change.
 
 If your program has a claim of its own that some other addition succeeds, that claim now has to allow for a capacity, as the one in test/importer.sh does.
 
@@ -95,13 +95,13 @@ Possible entries, near misses, shortfalls and `times` go by the whole stock. An 
 If your program is from before there were plans, note that a `Report` has gained two lists. `==` compares those too, and a pattern that names only the old two needs a `..` after them.
 
 ## Speed
-For each item, the map orders the entries by the amount that they need, so a change to the stock or the plan takes a search and then a step for each threshold that the stock or the spare stock crosses, from before the change to after it. Listing takes time only for what's listed, and `put` and `remove` only for the key that they're given, though removing a planned entry also costs what dropping it from the plan would. A stock change looks up the capacities of just the items that it raises. If one would be passed, it also reads the keys of the entries that need exactly the amount which that item would reach, to see if the change is a shortfall. With a million such entries, a refusal took 75 ms, and with none, well under 1 µs. As with any hash table, a call now and then also pays for one to grow. bench/main.stet fills a map with a million entries of six items each. On our machine that program took about 410 MB, 4 µs for a `put` or a `remove`, and 5 µs for a stock change that crosses some 60 thresholds. It plans nothing. Planning all of those entries in one batch took 2 s, and making one then took under 2 µs.
+For each item, the map orders the entries by the amount that they need, so a change to the stock or the plan takes a search and then a step for each threshold that the stock or the spare stock crosses, from before the change to after it. Listing takes time only for what's listed, and `put` and `remove` only for the key that they're given, though removing a planned entry also costs what dropping it from the plan would. A stock change looks up the capacities of just the items that it raises. If one would be passed, one more search tells whether an entry needs that amount, however many do. As with any hash table, a call now and then also pays for one to grow. bench/main.stet fills a map with a million entries of six items each. On our machine that program took about 410 MB, 4 µs for a `put` or a `remove`, and 5 µs for a stock change that crosses some 60 thresholds. It plans nothing. Planning all of those entries in one batch took 2 s, and making one then took under 2 µs.
 
 ## What's proved
 - An entry is listed as possible, once, exactly when the stock covers every quantity in its key, which is exactly when `take_stock` accepts that key. It's listed as a near miss, once, exactly when it's short of one to `near_limit` different items.
-- Adding an entry's current shortfall to the stock, in one call, is never refused, whatever the capacities, and makes that entry possible. Nothing less would.
+- Adding an entry's current shortfall to the stock, in one call or one item at a time in any order, is never refused, whatever the capacities, and makes that entry possible. Nothing less would.
 - A stock change, a plan change and `make` report each entry that became or stopped being possible, or an extra. Each is on its list once, and no other entry is.
-- A stock change moves each item by its total. It's refused exactly when an item would fall below zero, be too large for an Int or rise above its capacity, except that an entry's shortfall and the shopping list are always accepted. A refused change changes nothing, and its error names the first such item in the items' own order, as `:negative` or `:too_large`.
+- A stock change moves each item by its total. It's refused exactly when an item would fall below zero, be too large for an Int or rise above its capacity to an amount that's neither its demand nor what some entry's key has of it. A refused change changes nothing, and its error names the first such item in the items' own order, as `:negative` or `:too_large`.
 - If an item rises above its capacity, it ends at the very amount that an entry or the plan needs. Capacities don't limit keys or the plan, so that can be any amount.
 - The order of a batch's stock changes affects neither whether it's accepted nor the stock that it leaves.
 - A capacity never blocks `take_stock` or `make`, or a batch that doesn't raise that item.
@@ -111,7 +111,7 @@ For each item, the map orders the entries by the amount that they need, so a cha
 - `put`, `remove` and an edit through `get` or `at` leave the other entries and the stock alone. `keys()` lists each entry once, and `size()` counts them.
 - An item's demand is its total over the plan. Only entries are planned, and `plan()` lists each planned one once, with its count.
 - A plan change moves each planned count by its total, and leaves the stock alone. `make(needs, times)` takes the key from the stock that many times, and lowers just that entry's planned count by as many. Each is refused exactly as described above, with that error, and then changes nothing.
-- Adding the current shopping list to the stock, in one call, is never refused, whatever the capacities, and empties the list. Nothing less would. The whole plan can be made exactly when the list is empty, however it's split up and put in order.
+- Adding the current shopping list to the stock, in one call or one item at a time in any order, is never refused, whatever the capacities, and empties the list. Nothing less would. The whole plan can be made exactly when the list is empty, however it's split up and put in order.
 - An entry is listed as an extra, once, exactly when the spare stock covers its key, which is exactly when `take_stock` accepts that key and leaves the shopping list as it was. The spare stock is enough for the `spare_times` that's reported, and not for one more.
 - `make` changes neither the shopping list nor the spare stock.
 - An ordinary stock change, `put` and an edit through `get` or `at` leave the plan alone. `remove` drops only its own entry from it.
@@ -124,7 +124,7 @@ For each item, the map orders the entries by the amount that they need, so a cha
 - None of them is about speed.
 
 ### Only tested
-- That a stock change, a plan change and `make` do no work for other entries whose threshold isn't crossed, or for the rest of the stock, the plan or the capacities, that `put` and `remove` do no more than Speed says, and that `possible()`, `near_misses()`, `extras()`, `keys()`, `plan()`, `stock()` and `shopping_list()` work only on what they list. tests/work.tests counts the steps of each, for Int items, and compares small maps with large ones.
+- That a stock change, accepted or refused, a plan change and `make` do no work for other entries whose threshold isn't crossed, or for the rest of the stock, the plan or the capacities, that `put` and `remove` do no more than Speed says, and that `possible()`, `near_misses()`, `extras()`, `keys()`, `plan()`, `stock()` and `shopping_list()` work only on what they list. tests/work.tests counts the steps of each, for Int items, and compares small maps with large ones.
 - Printing, and the order that bags sort in.
 - That another project can add the package and release it. Its release repeats some of the proofs for its own item type, so this could fail for one that hasn't been tried, and does for the tuple `(Int, ())`. test/importer.sh tries the example above, records and lists. slow/item_shapes.sh, which the gate doesn't run, tries the plan and capacities too, with bytes, arrays, bags and nested items.
 

@@ -38,17 +38,6 @@ pub fn Bag.of(pairs: [(Item, Int)]) -> Bag<Item> fails CountError<Item> {
   }
 
   if pairs.first_where(pair => pair.1 < 0) is some(pair) { fail :negative(pair.0) }
-  Bag.of_totals(pairs)
-}
-
-// Like `of`, but an amount may be negative so long as its item's total isn't.
-internal fn Bag.of_totals(pairs: [(Item, Int)]) -> Bag<Item> fails CountError<Item> {
-  claim fails == any item: Item { not 0 <= total_of(pairs, item) <= Int.max_value() }
-  claim if fails :negative(item) { total_of(pairs, item) < 0 }
-  claim if fails :too_large(item) { total_of(pairs, item) > Int.max_value() }
-  claim if succeeds {
-    every item: Item { result.count(item) == total_of(pairs, item) }
-  }
 
   var portions = List<Portion<Item>>()
   sums = totals(pairs)
@@ -70,7 +59,6 @@ internal fn Bag.of_totals(pairs: [(Item, Int)]) -> Bag<Item> fails CountError<It
     // An importer whose items are nested can't be released without this step.
     prove total == total_of(pairs, item)
 
-    if total < 0 { fail :negative(item) }
     count = Int.of(total) else fail :too_large(item)
     if count > 0 { portions.push(Portion { item, count }) }
   }

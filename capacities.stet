@@ -25,11 +25,6 @@ pub fn Capacities.has_room_for(self, item: read Item, level: Int) -> Bool {
   level <= capacity
 }
 
-// The most of the item that a change may leave, if there was `count` of it before.
-pub spec fn Capacities.ceiling(self, item: Item, count: Int) -> Int {
-  if @by_item.get(item) is some(capacity) { max(Int(capacity), count) } else { Int.max_value() }
-}
-
 pub CapacityError<Item: Shown> is Shown {
   fn text(self) -> Text {
     match self {

@@ -41,6 +41,21 @@ pub fn Catalog.key_of(self, id: Id) -> read Bag<Item> {
   @entries.key_at(@ids.positions[id])
 }
 
+// Whether some entry's key has exactly this amount of the item. It reads none of the keys.
+pub fn Catalog.has_key_with(self, item: read Item, amount: Int) -> Bool {
+  claim if amount > 0 {
+    result == any needs: Bag<Item> { @entries.has(needs) and needs.count(item) == amount }
+  }
+
+  prove every needs: Bag<Item> {
+    if @id_of(needs) is some(id) and needs.count(item) == amount and amount > 0 {
+      @thresholds.has(item, amount, id)
+    }
+  }
+
+  @thresholds.has_amount(item, amount)
+}
+
 // Returns the key of each entry on one of the live lists.
 pub fn Catalog.keys_of(self, listed: Set<Id>) -> List<Bag<Item>> {
   proved require every id in listed { @ids.has(id) }

@@ -148,8 +148,8 @@ pub fn IngredientMap.stock(self) -> Bag<Item> {
 //
 // It fails, and changes nothing, if an item would end up below zero or with more than an Int holds,
 // or would rise above its capacity. If several would, the error names the first in the items' own
-// order. But a batch that adds exactly an entry's shortfall, or exactly the shopping list, is never
-// refused, even if that's more than there's room for.
+// order. But an item may rise to exactly its demand, or to exactly what some entry's key has of it,
+// even if that's more than there's room for.
 pub fn IngredientMap.apply(edit self, changes: [(Item, Int)]) -> Report<Item>
     fails CountError<Item> {
   claim succeeds == (old self).accepts(item => total_of(changes, item))
@@ -169,7 +169,7 @@ pub fn IngredientMap.apply(edit self, changes: [(Item, Int)]) -> Report<Item>
   claim if succeeds { result.is_net_difference_in_extras(old self, self) }
   claim @has_same_plan(old self) and @has_same_capacities(old self)
 
-  levels = @levels_after(changes)
+  levels = @on_hand.levels.after(changes, (item, level) => @may_rise_to(item, level))
   moves = @on_hand.move_to(levels, @catalog)
   extras = @balance.update(levels.map(level => level.0), @on_hand.levels, @plan.demands, @catalog)
   Report {
@@ -180,41 +180,13 @@ pub fn IngredientMap.apply(edit self, changes: [(Item, Int)]) -> Report<Item>
   }
 }
 
-// Returns how much there would be of each item that a stock change names, unless it's refused.
-fn IngredientMap.levels_after(self, changes: [(Item, Int)]) -> List<(Item, Int)>
-    fails CountError<Item> {
-  claim succeeds == @accepts(item => total_of(changes, item))
-  claim if fails error { @is_first_refusal(error, item => total_of(changes, item)) }
-  claim if succeeds {
-    (every level in result {
-      0 <= level.1 == @in_stock(level.0) + total_of(changes, level.0)
-    })
-      and every item: Item {
-        total_of(changes, item) == 0 or result.any(level => level.0 == item)
-      }
-  }
+// Adding a shortfall or the shopping list has to work, so what's needed outranks a capacity.
+fn IngredientMap.may_rise_to(self, item: read Item, level: Int) -> Bool {
+  claim if level > @in_stock(item) { result == @allows(item, level) }
 
-  @on_hand.levels.after(changes, @capacities) catch error {
-    // Adding a shortfall or the shopping list has to work, so those aren't held to the capacities.
-    :too_large(item) = error else fail error
-    if not @is_asked_for(changes, item) { fail error }
-    @on_hand.levels.after(changes) catch _ { never }
-  }
-}
-
-// Whether changes that raise `raised` add up to exactly the shopping list, or an entry's shortfall.
-fn IngredientMap.is_asked_for(self, changes: [(Item, Int)], raised: read Item) -> Bool {
-  proved require total_of(changes, raised) > 0
-  claim result == @asks_for(item => total_of(changes, item))
-
-  added = Bag.of_totals(changes) catch _ { return false }
-  prove every needs: Bag<Item> {
-    @on_hand.levels.is_short_by(added, needs) == every item: Item {
-      total_of(changes, item) == max(needs.count(item) - @in_stock(item), 0)
-    }
-  }
-
-  @balance.to_buy.matches(added) or @on_hand.is_a_shortfall(added, raised, @catalog)
+  @capacities.has_room_for(item, level)
+    or level == @demand(item)
+    or @catalog.has_key_with(item, level)
 }
 
 // Like `apply`, for a single change.
@@ -496,7 +468,7 @@ pub fn IngredientMap.make(edit self, needs: Bag<Item>, times: Int) -> Report<Ite
   }
 
   prove every portion in needs.portions() { 0 <= portion.count * times <= Int.max_value() }
-  levels = @on_hand.levels.after(needs.as_changes(-times)) catch error {
+  levels = @on_hand.levels.after(needs.as_changes(-times), (_, _) => true) catch error {
     :negative(item) = error else never
     fail :short_of(item)
   }
@@ -579,27 +551,32 @@ pub spec fn IngredientMap.ceiling(self, item: Item) -> Int {
   if @capacity(item) is some(capacity) { max(capacity, @in_stock(item)) } else { Int.max_value() }
 }
 
-// Whether a change with these totals adds exactly the shopping list, or an entry's shortfall.
-pub spec fn IngredientMap.asks_for(self, total: fn(Item) -> Int) -> Bool {
-  (every item: Item { total(item) == max(@demand(item) - @in_stock(item), 0) })
-    or any needs: Bag<Item> {
-      @has(needs)
-        and every item: Item { total(item) == max(needs.count(item) - @in_stock(item), 0) }
-    }
+// Whether this is the item's demand, or what some entry's key has of it.
+pub spec fn IngredientMap.is_needed(self, item: Item, level: Int) -> Bool {
+  level == @demand(item) or any needs: Bag<Item> { @has(needs) and needs.count(item) == level }
 }
 
-// Whether a stock change with these totals is allowed.
+// Whether a stock change may leave this much of an item.
+pub spec fn IngredientMap.allows(self, item: Item, level: Int) -> Bool {
+  0 <= level <= Int.max_value() and (level <= @ceiling(item) or @is_needed(item, level))
+}
+
+// Whether a stock change with these totals is allowed. Each item is judged alone.
 pub spec fn IngredientMap.accepts(self, total: fn(Item) -> Int) -> Bool {
-  (every item: Item { 0 <= @in_stock(item) + total(item) <= @ceiling(item) }) or @asks_for(total)
+  every item: Item { @allows(item, @in_stock(item) + total(item)) }
 }
 
-// Whether the error names the first item that these totals put out of range, and says which way.
+// Whether the error names the first item that these totals aren't allowed for, and says why.
 spec fn IngredientMap.is_first_refusal(
   self,
   error: CountError<Item>,
   total: fn(Item) -> Int,
 ) -> Bool {
-  is_first_fault(error, item => @in_stock(item) + total(item), item => @ceiling(item))
+  is_first_fault(
+    error,
+    item => @in_stock(item) + total(item),
+    item => @allows(item, @in_stock(item) + total(item)),
+  )
 }
 
 // Whether this map has an entry that its stock covers, and the other map's doesn't.

@@ -166,7 +166,7 @@ fn Plan.demands_after(self, steps: [(Bag<Item>, Int)]) -> List<(Item, Int)> fail
     parts_of_demand(@planned, steps, item)
   }
 
-  demands = @demands.after(changes) catch error {
+  demands = @demands.after(changes, (_, _) => true) catch error {
     :too_large(item) = error else never
     too_large.push(item)
     []

@@ -285,11 +285,6 @@ pub fn reorder<Item: Key + Ordered + Copy + Owned>(
     every other: Item { total_of(changes, other) == total_of(reordered, other) }
   }
 
-  prove if is_permutation(changes, reordered) {
-    map.asks_for(other => total_of(changes, other))
-      == map.asks_for(other => total_of(reordered, other))
-  }
-
   var first = copy map, second = copy map
   is_first_accepted = {
     _ = first.apply(changes)

@@ -45,40 +45,6 @@ pub fn Supply.covers_entry<Item: Key + Ordered + Copy + Owned, V: Owned>(
   catalog.id_of(needs) is some(id) and @standings.items_short[id] == 0
 }
 
-// Whether `added`, which has some of `item` in it, is just what one of the entries lacks. Only an
-// entry that needs the very amount that the item would reach can be that one, so no other is read.
-pub fn Supply.is_a_shortfall<Item: Key + Ordered + Copy + Owned, V: Owned>(
-  self,
-  added: Bag<Item>,
-  item: read Item,
-  catalog: Catalog<Item, V>,
-) -> Bool {
-  proved require added.count(item) > 0
-  claim result == any needs: Bag<Item> {
-    catalog.entries.has(needs) and @levels.is_short_by(added, needs)
-  }
-
-  level = @levels.count(item).checked_add(added.count(item)) else return false
-  candidates = catalog.thresholds.between(item, level - 1, level)
-  prove every needs: Bag<Item> {
-    if catalog.id_of(needs) is some(id) and needs.count(item) == level {
-      catalog.thresholds.has(item, level, id) and candidates.has(id)
-    }
-  }
-
-  for at, id in candidates {
-    invariant every needs: Bag<Item> {
-      if catalog.id_of(needs) is some(found) and candidates[..at].has(found) {
-        not @levels.is_short_by(added, needs)
-      }
-    }
-
-    if @levels.lacks_exactly(added, catalog.key_of(id)) { return true }
-  }
-
-  false
-}
-
 // Sets the levels of some items, as one change.
 pub fn Supply.move_to<Item: Key + Ordered + Copy + Owned, V: Owned>(
   edit self,

@@ -1,7 +1,6 @@
 // A count for each item, which unlike a bag's can be changed.
 
 import ./bag { Bag, Count, CountError, Portion, total_of }
-import ./capacities { Capacities }
 
 // An item whose count is zero takes no room.
 pub type Tally<Item: Key + Ordered + Copy + Owned> { pub readonly counts: Map<Item, Count> }
@@ -25,40 +24,19 @@ pub fn Tally.to_bag(self) -> Bag<Item> {
   Bag.of_distinct(@counts.map((item, count) => Portion { item, count }))
 }
 
-// Whether the bag has the same count of every item. The work is bounded by the size of the bag,
-// since the search of the tally stops at the first item that the bag doesn't have.
-pub fn Tally.matches(self, items: Bag<Item>) -> Bool {
-  claim result == every item: Item { items.count(item) == @count(item) }
-
-  items.portions().all(portion => @count(portion.item) == portion.count)
-    and @counts.all((item, _) => items.count(item) > 0)
-}
-
-// Whether `added` is just what there's too little of to cover `needs`.
-pub fn Tally.lacks_exactly(self, added: Bag<Item>, needs: Bag<Item>) -> Bool {
-  claim result == @is_short_by(added, needs)
-
-  added.portions().all(portion => needs.count(portion.item) - @count(portion.item) == portion.count)
-    and needs.portions()
-      .all(portion => portion.count - @count(portion.item) <= added.count(portion.item))
-}
-
-// Returns how much there would be of each item that the changes name. None may rise above its
-// capacity, but one that's already above it may stay or fall.
+// Returns how much there would be of each item that the changes name. An item can only rise to a
+// level that `may_rise_to` allows, but it can always stay or fall.
 pub fn Tally.after(
   self,
   changes: [(Item, Int)],
-  capacities: Capacities<Item> = Capacities.new(),
+  may_rise_to: fn(Item, Int) -> Bool,
 ) -> List<(Item, Int)> fails CountError<Item> {
-  claim fails == any item: Item {
-    not 0 <= @count(item) + total_of(changes, item) <= capacities.ceiling(item, @count(item))
-  }
-
+  claim fails == any item: Item { not @can_move_by(item, total_of(changes, item), may_rise_to) }
   claim if fails error {
     is_first_fault(
       error,
       item => @count(item) + total_of(changes, item),
-      item => capacities.ceiling(item, @count(item)),
+      item => @can_move_by(item, total_of(changes, item), may_rise_to),
     )
   }
 
@@ -76,22 +54,20 @@ pub fn Tally.after(
     invariant levels.size == at and every i in 0..at {
       levels[i].0 == sums[i].0
         and 0 <= levels[i].1 == @count(sums[i].0) + sums[i].1
-        and levels[i].1 <= capacities.ceiling(sums[i].0, @count(sums[i].0))
+        and @can_move_by(sums[i].0, sums[i].1, may_rise_to)
     }
 
     (item, total) = sum
 
-    // The earlier items were all in range, so this one is the first that can be at fault.
+    // The earlier items were all allowed, so this one is the first that can be at fault.
     prove every other: Item {
-      if other < item {
-        0 <= @count(other) + total_of(changes, other) <= capacities.ceiling(other, @count(other))
-      }
+      if other < item { @can_move_by(other, total_of(changes, other), may_rise_to) }
     }
 
     level = total + @count(item)
     if level < 0 { fail :negative(item) }
     count = Int.of(level) else fail :too_large(item)
-    if total > 0 and not capacities.has_room_for(item, count) { fail :too_large(item) }
+    if total > 0 and not may_rise_to(item, count) { fail :too_large(item) }
     levels.push((item, count))
   }
 
@@ -103,11 +79,15 @@ pub spec fn Tally.covers(self, needs: Bag<Item>) -> Bool {
   every portion in needs.portions() { @count(portion.item) >= portion.count }
 }
 
-// Whether `lacks` has just as much of each item as it would take to cover `needs`.
-pub spec fn Tally.is_short_by(self, lacks: Bag<Item>, needs: Bag<Item>) -> Bool {
-  every item: Item {
-    lacks.count(item) == max(needs.count(item) - @count(item), 0)
-  }
+// Whether the item's count would stay in range, and only rise if it may.
+spec fn Tally.can_move_by(
+  self,
+  item: Item,
+  total: Int,
+  may_rise_to: fn(Item, Int) -> Bool,
+) -> Bool {
+  level = @count(item) + total
+  0 <= level <= Int.max_value() and (total <= 0 or may_rise_to(item, level))
 }
 
 // Whether the items that are named have these levels, and the others are as they were before.
@@ -124,18 +104,18 @@ pub spec fn are_levels<Item: Key + Ordered + Copy + Owned>(levels: [(Item, Int)]
   }
 }
 
-// Whether the error names the first item whose level is out of range, and says which way.
+// Whether the error names the first item whose level isn't allowed, and says which way it's off.
 pub spec fn is_first_fault<Item: Key + Ordered + Copy + Owned>(
   error: CountError<Item>,
   level_of: fn(Item) -> Int,
-  ceiling_of: fn(Item) -> Int,
+  is_allowed: fn(Item) -> Bool,
 ) -> Bool {
-  (named, is_out_of_range) = match error {
+  (named, is_right_way) = match error {
     :negative(item) => (item, level_of(item) < 0)
-    :too_large(item) => (item, level_of(item) > ceiling_of(item))
+    :too_large(item) => (item, level_of(item) > 0)
   }
 
-  is_out_of_range and every item: Item {
-    if item < named { 0 <= level_of(item) <= ceiling_of(item) }
+  is_right_way and not is_allowed(named) and every item: Item {
+    if item < named { is_allowed(item) }
   }
 }

@@ -87,6 +87,23 @@ fn Thresholds.remove_rung(edit self, item: read Item, amount: Int, id: Id) {
   if ladder.is_empty() { @ladders.swap_remove(item) }
 }
 
+// Whether any entry needs exactly this amount of the item. That's one search, however many do.
+pub fn Thresholds.has_amount(self, item: read Item, amount: Int) -> Bool {
+  claim result == any id: Id { @has(item, amount, id) }
+
+  ladder = @ladders.get(item) else return false
+  rest = ladder.iter().at_least((amount, Int.min_value()))
+  tied = rest.at_most((amount, Int.max_value()))
+  prove every rung in tied.entries() { rung.key.0 == amount and @has(item, amount, rung.key.1) }
+  prove every id: Id {
+    if @has(item, amount, id) {
+      any rung in tied.entries() { rung.key.1 == id }
+    }
+  }
+
+  tied.any((_, _) => true)
+}
+
 // Returns the entries for which `high` of the item is enough and `low` isn't. It doesn't look at
 // any others.
 pub fn Thresholds.between(self, item: read Item, low: Int, high: Int) -> List<Id> {

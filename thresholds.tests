@@ -9,6 +9,16 @@ test "only the thresholds that are crossed are found" {
   expect thresholds.between("milk", 0, 9).is_empty()
 }
 
+test "an amount is found only if an entry needs exactly that" {
+  var thresholds = Thresholds<Text>.new()
+  for id, count in [6, 2, 4, 4] { thresholds.add(id, eggs(count)) }
+  for amount in 0..8 {
+    expect thresholds.has_amount("egg", amount) == [2, 4, 6].has(amount)
+  }
+
+  expect not thresholds.has_amount("milk", 2)
+}
+
 test "the largest amount has a threshold too" {
   most = Int.max_value()
   var thresholds = Thresholds<Text>.new()

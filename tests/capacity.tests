@@ -120,6 +120,12 @@ fn cramped_kitchen() -> Kitchen {
   map
 }
 
+fn cramped_kitchen_after(changes: [(Text, Int)]) -> Kitchen {
+  var map = cramped_kitchen()
+  _ = map.apply(changes)
+  map
+}
+
 test "adding a shortfall makes its entry possible, even if there's no room for it" {
   var map = cramped_kitchen()
   _ = match each(0..3) {
@@ -135,30 +141,39 @@ test "adding a shortfall makes its entry possible, even if there's no room for i
   expect map.adjust("egg", 1) fails :too_large("egg")
 }
 
-test "anything more or less than an entry's shortfall is held to the capacities" {
+test "anything more or less of an item than an entry lacks is held to its capacity" {
   var map = cramped_kitchen()
-  expect map.adjust("egg", 3) fails :too_large("egg")
-  expect map.apply([("butter", 9), ("egg", 3)]) fails :too_large("egg")
-  expect map.apply([("butter", 11), ("egg", 3)]) fails :too_large("egg")
   expect map.apply([("butter", 10), ("egg", 4)]) fails :too_large("egg")
-  expect map.apply([("egg", 2), ("jam", 1)]) fails :too_large("egg")
-  expect map.apply([("egg", 2), ("flour", -1)]) fails :too_large("egg")
-  expect map.apply([("egg", 2), ("jam", -1)]) fails :too_large("egg")
-  expect map.apply([("egg", 2), ("flour", most)]) fails :too_large("egg")
 
-  // Nor does it count for a bag that's no longer an entry.
+  // What else is in the batch, or missing from it, is judged by itself.
+  for butter in [0, 9, 11] {
+    expect cramped_kitchen_after([("butter", butter), ("egg", 3)]).in_stock("egg") == 3
+  }
+
+  expect cramped_kitchen_after([("egg", 2), ("jam", 1)]).in_stock("egg") == 2
+  expect cramped_kitchen_after([("egg", 2), ("flour", -1)]).in_stock("egg") == 2
+  expect map.apply([("egg", 2), ("jam", -1)]) fails :negative("jam")
+  expect map.apply([("egg", 2), ("flour", most)]) fails :too_large("flour")
+
+  // A bag that's no longer an entry is no excuse.
   map.remove(pancakes())
   expect map.add_stock(map.shortfall(pancakes())) fails :too_large("egg")
   expect map.stock() == cramped_kitchen().stock()
 }
 
-test "the shopping list can be added even if there's no room for it, but only whole and once" {
+test "the shopping list can be added even if there's no room for it, but only once" {
   var map = cramped_kitchen()
   _ = map.change_plan([(omelet(), 2)])
   list = map.shopping_list()
-  expect map.adjust("egg", 6) fails :too_large("egg")
-  expect map.apply([("butter", 20), ("egg", 6), ("jam", 1)]) fails :too_large("egg")
-  _ = map.add_stock(list)
+  _ = match each(0..3) {
+    0 => map.add_stock(list)
+    1 => map.apply([("butter", 20), ("egg", 6), ("jam", 1)])
+    else => {
+      _ = map.adjust("egg", 6)
+      map.adjust("butter", 20)
+    }
+  }
+
   expect map.add_stock(list) fails :too_large("egg")
   _ = map.make(omelet(), 2)
 }
@@ -236,4 +251,13 @@ test "a rise to what's needed has no bound, and leaves the capacity as it was" {
   _ = map.adjust("egg", -1)
   expect map.adjust("egg", 2) fails :too_large("egg")
   _ = map.adjust("egg", 1)
+}
+
+test "an item may rise to the largest amount that's needed, but not past what an Int holds" {
+  var map = kitchen()
+  map.set_capacity("egg", 6)
+  map.put(bag([("egg", most)]), "feast")
+  expect map.adjust("egg", most) fails :too_large("egg")
+  expect map.adjust("egg", most - 7) fails :too_large("egg")
+  expect map.adjust("egg", most - 6).now_possible == [bag([("egg", most)])]
 }

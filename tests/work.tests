@@ -459,21 +459,28 @@ test "setting a capacity, or being refused by one, does no work for the rest of 
   floor = each(floors)
   var twins = Twins.new(floor)
   twins.expect_same_work((edit map) => map.set_capacity(bolt, 0))
-  for amount in [1, span, 4 * crowd_size] {
-    twins.expect_same_work((edit map) => { expect map.adjust(bolt, amount) fails :too_large(bolt) })
+  far = 4 * crowd_size
+  twins.expect_same_work((edit map) => { expect map.adjust(bolt, far) fails :too_large(bolt) })
+  for amount in [1, span] {
+    twins.expect_same_work((edit map) => {
+      expect map.apply([(bolt, amount), (nut, -far)]) fails :negative(nut)
+    })
   }
 
   shortfall = Bag.of([(bolt, span), (nut, 1)])
   twins.expect_same_work((edit map) => _ = map.add_stock(shortfall), batch_search_steps)
 }
 
-test "a change that a capacity refuses does no work for the rest of the shopping list" {
+test "a change that passes a capacity does no work for the rest of the shopping list" {
   var twins = Twins { small: Workshop.new(), crowded: Workshop.new() }
   long_key = Bag.of(List.filled_by(crowd_size, item => (item, 1)))
   twins.crowded.put(long_key, 0)
   _ = twins.crowded.change_plan([(long_key, 2)])
+  twins.small.put(Bag.of([(bolt, 1)]), 0)
+  _ = twins.small.change_plan([(Bag.of([(bolt, 1)]), 2)])
   twins.expect_same_work((edit map) => map.set_capacity(bolt, 0))
-  twins.expect_same_work((edit map) => { expect map.adjust(bolt, 2) fails :too_large(bolt) })
+  twins.expect_same_work((edit map) => { expect map.adjust(bolt, 3) fails :too_large(bolt) })
+  twins.expect_same_work((edit map) => _ = map.adjust(bolt, 2))
 }
 
 test "a refusal does no work for the entries that need the very amount that was refused" {
