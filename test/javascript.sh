@@ -12,6 +12,7 @@ cp "$package/package.stet" .
 
 cat >src/main.stet <<'END'
 import kitchen/ingredients { Bag, IngredientMap }
+import random
 
 type Workshop = IngredientMap<Int, Int>
 
@@ -63,10 +64,66 @@ fn time_to_make(parts: Int) -> Duration {
   time
 }
 
+// These items are lists, so a key can be long in two ways.
+type Item = List<Int>
+
+fn many_items(length: Int) -> Bag<Item> {
+  Bag.of_items(List.filled_by<Item>(length, n => [-1 - n]))
+}
+
+fn one_long_item(length: Int) -> Bag<Item> { Bag.of_items<Item>([List.filled(length, -1)]) }
+
+type Step = put | limit | plan | buy | take_one | make | unplan | unlimit | remove
+
+// An entry's life, which puts it or its items into each of the map's tables and takes them out.
+const life: List<Step> = [
+  :put, :limit, :plan, :buy, :take_one, :make, :plan, :unplan, :plan, :unlimit, :remove,
+]
+
+fn take_step(edit map: IngredientMap<Item, Int>, needs: Bag<Item>, step: Step) {
+  match step {
+    :put => _ = map.put(needs, 0)
+    :limit => map.set_capacity(needs.portions()[0].item, 2)
+    :plan => _ = map.change_plan([(needs, 1)])
+    :buy => _ = (map.add_stock(needs), map.add_stock(needs))
+    :take_one => _ = map.take_stock(needs)
+    :make => _ = map.make(needs, 1)
+    :unplan => _ = map.change_plan([(needs, -1)])
+    :unlimit => map.clear_capacity(needs.portions()[0].item)
+    :remove => _ = map.remove(needs)
+  }
+}
+
+// Takes short entries through each step in a drawn order, and `other` after them. Only the short
+// ones are timed.
+fn time_lives_beside(other: Bag<Item>, rounds: Int) -> Duration {
+  var keys = List.filled_by(2000, n => Bag.of_items<Item>([[n]])), time = 0s
+  for seed in 0..rounds {
+    var map = IngredientMap<Item, Int>.new(), rng = random.new(seed)
+    for step in life {
+      match rng.below(8) {
+        0 => rng.shuffle(edit keys)
+        1..=4 => keys.reverse()
+        else => {}
+      }
+
+      time += time_of(() => {
+        for needs in keys { take_step(edit map, needs, step) }
+      })
+
+      take_step(edit map, other, step)
+    }
+  }
+
+  time
+}
+
 fn main() -> u8 {
   verdicts = [
     is_as_fast("removing", 100_000, parts => time_to_remove(parts)),
-    is_as_fast("making", 200_000, parts => time_to_make(parts)),
+    is_as_fast("making", 200_000, parts => time_to_make(parts)) catch _ { false },
+    is_as_fast("many items", 30_000, n => time_lives_beside(many_items(n), rounds: 4)),
+    is_as_fast("a long item", 200_000, n => time_lives_beside(one_long_item(n), rounds: 12)),
   ]
 
   if verdicts.has(false) { 1 } else { 0 }
