@@ -95,7 +95,7 @@ Possible entries, near misses, shortfalls and `times` go by the whole stock. An 
 If your program is from before there were plans, note that a `Report` has gained two lists. `==` compares those too, and a pattern that names only the old two needs a `..` after them.
 
 ## Speed
-For each item, the map orders the entries by the amount that they need, so a change to the stock or the plan takes a search and then a step for each threshold that the stock or the spare stock crosses, from before the change to after it. Listing takes time only for what's listed, and `put` and `remove` only for the key that they're given, though removing a planned entry also costs what dropping it from the plan would. A stock change looks up the capacities of just the items that it raises. If one would be passed, one more search tells whether an entry needs that amount, however many do. As with any hash table, a call now and then also pays for one to grow. bench/main.stet fills a map with a million entries of six items each. On our machine that program took about 410 MB, 4 µs for a `put` or a `remove`, and 5 µs for a stock change that crosses some 60 thresholds. It plans nothing. Planning all of those entries in one batch took 2 s, and making one then took under 2 µs.
+For each item, the map orders the entries by the amount that they need, so a change to the stock or the plan takes a search and then a step for each threshold that the stock or the spare stock crosses, from before the change to after it. Listing takes time only for what's listed, and `put` and `remove` only for the key that they're given, though removing a planned entry also costs what dropping it from the plan would. A stock change looks up the capacities of just the items that it raises. If one would be passed, one more search tells whether an entry needs that amount, however many do. As with any hash table, a call now and then also pays for one to grow. All of that goes for a JavaScript release too. bench/main.stet fills a map with a million entries of six items each. On our machine that program took about 410 MB, 4 µs for a `put` or a `remove`, and 5 µs for a stock change that crosses some 60 thresholds. It plans nothing. Planning all of those entries in one batch took 2 s, and making one then took under 2 µs.
 
 ## What's proved
 - An entry is listed as possible, once, exactly when the stock covers every quantity in its key, which is exactly when `take_stock` accepts that key. It's listed as a near miss, once, exactly when it's short of one to `near_limit` different items.
@@ -125,6 +125,7 @@ For each item, the map orders the entries by the amount that they need, so a cha
 
 ### Only tested
 - That a stock change, accepted or refused, a plan change and `make` do no work for other entries whose threshold isn't crossed, or for the rest of the stock, the plan or the capacities, that `put` and `remove` do no more than Speed says, and that `possible()`, `near_misses()`, `extras()`, `keys()`, `plan()`, `stock()` and `shopping_list()` work only on what they list. tests/work.tests counts the steps of each, for Int items, and compares small maps with large ones.
+- That in a JavaScript release, changes take no time for another entry's long key or long item. test/javascript.sh times them.
 - Printing, and the order that bags sort in.
 - That another project can add the package and release it. Its release repeats some of the proofs for its own item type, so this could fail for one that hasn't been tried, and does for the tuple `(Int, ())`. test/importer.sh tries the example above, records and lists. slow/item_shapes.sh, which the gate doesn't run, tries the plan and capacities too, with bytes, arrays, bags and nested items.
 

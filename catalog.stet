@@ -1,26 +1,22 @@
 // The entries of a map, and the indexes of them that don't depend on the stock.
 
 import ./bag { Bag }
-import ./ids { Id, Ids }
+import ./ids { Id }
+import ./steady_map { SteadyMap, Stored }
 import ./thresholds { Thresholds }
 
 pub type Catalog<Item: Key + Ordered + Copy + Owned, V: Owned> {
-  pub readonly entries: Map<Bag<Item>, V>,
-  pub readonly ids: Ids,  // Every index knows an entry by its id.
+  pub readonly entries: SteadyMap<Bag<Item>, V>,  // Every index knows an entry by its id here.
   pub readonly thresholds: Thresholds<Item>,
 }
-  claim @ids.size == @entries.size
   // There's a threshold for each quantity in each key, and no others.
   claim every item: Item, amount: Int, id: Id {
     @thresholds.has(item, amount, id)
-      == (@ids.has(id) and amount > 0 and @entries.key_at(@ids.positions[id]).count(item) == amount)
+      == (@entries.ids.has(id) and amount > 0 and @entries.key_of(id).count(item) == amount)
   }
 
-// What `put` did: it added an entry with this id, or replaced this value.
-pub type Stored<V> = added(Id) | replaced(V)
-
 pub fn Catalog.new() -> Catalog<Item, V> {
-  Catalog { entries: Map(), ids: Ids.new(), thresholds: Thresholds.new() }
+  Catalog { entries: SteadyMap.new(), thresholds: Thresholds.new() }
 }
 
 pub fn Catalog.get(self, needs: Bag<Item>) -> edit V? { @entries.get(needs) }
@@ -28,17 +24,15 @@ pub fn Catalog.get(self, needs: Bag<Item>) -> edit V? { @entries.get(needs) }
 pub fn Catalog.at(self, needs: Bag<Item>) -> edit V {
   require @entries.has(needs)
 
-  @entries[needs]
+  @entries.get(needs) else never
 }
 
-pub fn Catalog.id_of(self, needs: Bag<Item>) -> Id? {
-  @ids.by_position[try @entries.position(needs)]
-}
+pub fn Catalog.id_of(self, needs: Bag<Item>) -> Id? { @entries.id_of(needs) }
 
 pub fn Catalog.key_of(self, id: Id) -> read Bag<Item> {
-  proved require @ids.has(id)
+  proved require @entries.ids.has(id)
 
-  @entries.key_at(@ids.positions[id])
+  @entries.key_of(id)
 }
 
 // Whether some entry's key has exactly this amount of the item. It reads none of the keys.
@@ -58,30 +52,38 @@ pub fn Catalog.has_key_with(self, item: read Item, amount: Int) -> Bool {
 
 // Returns the key of each entry on one of the live lists.
 pub fn Catalog.keys_of(self, listed: Set<Id>) -> List<Bag<Item>> {
-  proved require every id in listed { @ids.has(id) }
+  proved require every id in listed { @entries.ids.has(id) }
   claim every needs: Bag<Item> {
     result.has(needs) == (@id_of(needs) is some(id) and listed.has(id))
   }
 
   claim are_distinct(result)
 
-  // An importer's release can't prove what `key_of` requires from inside a closure.
-  listed.map(id => @entries.key_at(@ids.positions[id]))
+  // With `map` in place of this loop, or with `@key_of` and what that requires, an importer's own
+  // claim about these lists can't be proved.
+  ids = listed.keys()
+  var keys = List<Bag<Item>>()
+  keys.reserve(ids.size)
+  for at, id in ids {
+    invariant keys.size == at and every i in 0..at { keys[i] == @key_of(ids[i]) }
+
+    keys.push(@entries.key_of(id))
+  }
+
+  keys
 }
 
 pub fn Catalog.put(edit self, needs: Bag<Item>, take value: V) -> Stored<V> {
-  if @entries.put(needs, value) is some(replaced) { return :replaced(replaced) }
-  id = @ids.push()
-  @thresholds.add(id, needs)
-  :added(id)
+  stored = @entries.put(needs, value)
+  if stored is :added(id) { @thresholds.add(id, needs) }
+  stored
 }
 
 // Removes an entry, and returns its id and its value.
 pub fn Catalog.remove(edit self, needs: Bag<Item>) -> (Id, V)? {
-  // The last entry moves into the gap. It keeps its id, so the indexes aren't affected by that.
-  id = @ids.swap_remove(try @entries.position(needs))
+  (id, value) = try @entries.remove(needs)
   @thresholds.remove(id, needs)
-  (id, @entries.swap_remove(needs) else never)
+  (id, value)
 }
 
 pub spec fn are_distinct<T: Equal + Exact>(xs: [T]) -> Bool {

@@ -1,4 +1,5 @@
-// Numbers for the entries of a Map, which unlike their positions don't change when one is removed.
+// Numbers for the entries of a map, which unlike their positions in a list don't change when one is
+// removed.
 
 // An entry has the same id for as long as it's in the map. After that, another may be given it.
 pub type Id = Int
@@ -21,6 +22,20 @@ pub type Ids {
 pub spec fn Ids.has(self, id: Id) -> Bool { 0 <= id < @positions.size and @positions[id] < @size }
 
 pub fn Ids.new() -> Ids { Ids {} }
+
+// Returns the ids that entries have.
+pub fn Ids.in_use(self) -> [Id] {
+  claim every id: Id { result.has(id) == @has(id) }
+  claim every j in 0..result.size {
+    every i in 0..j { result[i] != result[j] }
+  }
+
+  prove every id: Id {
+    if @has(id) { @by_position[..@size][@positions[id]] == id }
+  }
+
+  @by_position[..@size]
+}
 
 // Adds an entry after the others, and returns its id. That's a spare one if there is one, and
 // otherwise the next number.

@@ -69,7 +69,7 @@ pub fn IngredientMap.new(near_limit: Size = 1) -> IngredientMap<Item, V> {
 
 // Entries
 
-pub fn IngredientMap.size(self) -> Size { @catalog.entries.size }
+pub fn IngredientMap.size(self) -> Size { @catalog.entries.size() }
 
 pub fn IngredientMap.has(self, needs: Bag<Item>) -> Bool {
   claim result == (@get(needs) is not none)
@@ -360,7 +360,8 @@ pub fn IngredientMap.plan(self) -> List<(Bag<Item>, Int)> {
 
   claim are_distinct(result.map(planned => planned.0))
 
-  @plan.planned.counts.map((needs, count) => (needs, Int(count)))
+  counts = @plan.planned.counts
+  counts.ids.in_use().map(id => (counts.key_of(id), Int(counts.value_of(id))))
 }
 
 // Returns how many times an entry is planned, which is zero if there's no such entry.
@@ -375,7 +376,7 @@ pub fn IngredientMap.demand(self, item: read Item) -> Int {
   claim result == total_demand(@plan.planned, item)
   claim if every needs: Bag<Item> { @planned_count(needs) == 0 } { result == 0 }
 
-  prove every needs, _ in @plan.planned.counts { @planned_count(needs) > 0 }
+  proof plan.nothing_is_planned(@plan.planned, item)
   @plan.demands.count(item)
 }
 

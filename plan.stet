@@ -232,7 +232,7 @@ pub spec fn total_demand<Item: Key + Ordered + Copy + Owned>(
   planned: Tally<Bag<Item>>,
   item: Item,
 ) -> Int {
-  planned.counts.entry_list().sum(entry => entry.key.count(item) * entry.value)
+  planned.counts.total((needs, count) => needs.count(item) * count)
 }
 
 // What the changes would add to the demand for the item.
@@ -355,6 +355,17 @@ fn set_count<Item: Key + Ordered + Copy + Owned>(
   planned.set(needs, count)
 }
 
+pub proof fn nothing_is_planned<Item: Key + Ordered + Copy + Owned>(
+  planned: Tally<Bag<Item>>,
+  item: Item,
+) {
+  claim if every needs: Bag<Item> { planned.count(needs) == 0 } { total_demand(planned, item) == 0 }
+
+  prove every needs in planned.counts.by_slot((needs, _) => some(needs), none) {
+    if needs is some(key) { planned.count(key) > 0 }
+  }
+}
+
 // What's planned of one entry is no more than the whole demand, so it fits in an Int.
 pub proof fn is_part_of_demand<Item: Key + Ordered + Copy + Owned>(
   plan: Plan<Item>,
@@ -376,7 +387,7 @@ proof fn parts_of_demand<Item: Key + Ordered + Copy + Owned>(
 
   claim demand_so_far(planned, steps, item) <= total_demand(planned, item)
 
-  pairs = planned.counts.entry_list().map(entry => (entry.key, Int(entry.value)))
+  pairs = planned.counts.by_slot((needs, count) => (needs, Int(count)), (Bag<Item>.empty(), 0))
   prove every needs: Bag<Item> { total_of(pairs, needs) == planned.count(needs) }
   key_by_key(steps, pairs, item)
 }

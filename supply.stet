@@ -24,12 +24,14 @@ pub fn Supply.new(near_limit: Size) -> Supply<Item> {
 // Judges an entry that has just been added to the catalog.
 pub fn Supply.add_entry(edit self, id: Id, needs: Bag<Item>) {
   require 0 <= id <= @standings.items_short.size
+  claim @keeps_all_but(id, old self) and @standings.items_short[id] == count_short(needs, @levels)
 
   @standings.add(id, needs.portions().count(portion => @levels.count(portion.item) < portion.count))
 }
 
 pub fn Supply.remove_entry(edit self, id: Id) {
   require 0 <= id < @standings.items_short.size
+  claim @keeps_all_but(id, old self) and @standings.items_short[id] == vacant
 
   @standings.remove(id)
 }
@@ -140,23 +142,23 @@ fn Supply.set_level<Item: Key + Ordered + Copy + Owned, V: Owned>(
   }
 
   prove every id in crossed {
-    catalog.ids.has(id)
+    catalog.entries.ids.has(id)
       and min(before, level) < catalog.key_of(id).count(item) <= max(before, level)
   }
 
   prove every id: Id {
-    if catalog.ids.has(id)
+    if catalog.entries.ids.has(id)
         and min(before, level) < catalog.key_of(id).count(item) <= max(before, level) {
       crossed.has(id)
     }
   } by {
-    prove not catalog.ids.has(id)
+    prove not catalog.entries.ids.has(id)
       or catalog.key_of(id).count(item) == 0
       or catalog.thresholds.has(item, catalog.key_of(id).count(item), id)
   }
 
   prove every id: Id {
-    if catalog.ids.has(id) {
+    if catalog.entries.ids.has(id) {
       count_short(catalog.key_of(id), @levels)
         == old @standings.items_short[id]
           + if not crossed.has(id) { 0 } else if is_rise { -1 } else { 1 }
@@ -168,11 +170,11 @@ fn Supply.set_level<Item: Key + Ordered + Copy + Owned, V: Owned>(
   // In a large map, each of these reads misses the cache. Made together, their waits overlap.
   were_short = crossed.map(id => @standings.items_short[id])
   for at, id in crossed {
-    invariant @standings.items_short.size == catalog.ids.positions.size
+    invariant @standings.items_short.size == catalog.entries.ids.positions.size
       and @standings.near_limit == old @standings.near_limit
-    invariant every other in 0..catalog.ids.positions.size {
+    invariant every other in 0..catalog.entries.ids.positions.size {
       @standings.items_short[other]
-        == if crossed[at..].has(other) or not catalog.ids.has(other) {
+        == if crossed[at..].has(other) or not catalog.entries.ids.has(other) {
           (old @standings.items_short)[other]
         } else {
           count_short(catalog.key_of(other), @levels)
@@ -223,10 +225,25 @@ pub spec fn Supply.is_up_to_date<Item: Key + Ordered + Copy + Owned, V: Owned>(
   self,
   catalog: Catalog<Item, V>,
 ) -> Bool {
-  @standings.items_short.size == catalog.ids.positions.size
-    and every id in 0..catalog.ids.positions.size {
+  @standings.items_short.size == catalog.entries.ids.positions.size
+    and every id in 0..catalog.entries.ids.positions.size {
       @standings.items_short[id]
-        == if catalog.ids.has(id) { count_short(catalog.key_of(id), @levels) } else { vacant }
+        == if catalog.entries.ids.has(id) {
+          count_short(catalog.key_of(id), @levels)
+        } else {
+          vacant
+        }
+    }
+}
+
+// Whether there's a count for this id, and all else is as it was before.
+spec fn Supply.keeps_all_but(self, id: Id, before: Supply<Item>) -> Bool {
+  (counts, counts_before) = (@standings.items_short, before.standings.items_short)
+  identical(@levels, before.levels)
+    and @standings.near_limit == before.standings.near_limit
+    and counts.size == max(id + 1, counts_before.size)
+    and every other in 0..counts_before.size {
+      other == id or counts[other] == counts_before[other]
     }
 }
 

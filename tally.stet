@@ -1,11 +1,12 @@
 // A count for each item, which unlike a bag's can be changed.
 
 import ./bag { Bag, Count, CountError, Portion, total_of }
+import ./steady_map { SteadyMap }
 
 // An item whose count is zero takes no room.
-pub type Tally<Item: Key + Ordered + Copy + Owned> { pub readonly counts: Map<Item, Count> }
+pub type Tally<Item: Key + Ordered + Copy + Owned> { pub readonly counts: SteadyMap<Item, Count> }
 
-pub fn Tally.new() -> Tally<Item> { Tally { counts: Map() } }
+pub fn Tally.new() -> Tally<Item> { Tally { counts: SteadyMap.new() } }
 
 pub fn Tally.count(self, item: read Item) -> Int { @counts.get(item) else 0 }
 
@@ -15,13 +16,27 @@ pub fn Tally.set(edit self, item: read Item, count: Int) {
     @count(other) == if other == item { count } else { (old self).count(other) }
   }
 
-  if count == 0 { @counts.swap_remove(item) } else { @counts.set(item, count) }
+  if count == 0 { @counts.remove(item) } else { @counts.put(item, count) }
 }
 
 pub fn Tally.to_bag(self) -> Bag<Item> {
   claim every item: Item { result.count(item) == @count(item) }
 
-  Bag.of_distinct(@counts.map((item, count) => Portion { item, count }))
+  // With `map` in place of this loop, a claim about the bag can't be proved for some items.
+  ids = @counts.ids.in_use()
+  var portions = List<Portion<Item>>()
+  portions.reserve(ids.size)
+  for at, id in ids {
+    invariant portions.size == at and every i in 0..at {
+      portions[i].item == @counts.key_of(ids[i]) and portions[i].count == @counts.value_of(ids[i])
+    }
+
+    portions.push(Portion { item: @counts.key_of(id), count: @counts.value_of(id) })
+  }
+
+  // An importer whose items are records can't be released without this step.
+  proof @counts.keys_lead_back()
+  Bag.of_distinct(portions)
 }
 
 // Returns how much there would be of each item that the changes name. An item can only rise to a

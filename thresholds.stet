@@ -3,13 +3,16 @@
 import sorted { SortedMap }
 import ./bag { Bag }
 import ./ids { Id }
+import ./steady_map { SteadyMap }
 
 // One item's thresholds. Each key, or rung, is an amount and an entry that needs it. An item that
 // no entry needs has no ladder.
 type Ladder = SortedMap<(Int, Id), ()>
 
-pub type Thresholds<Item: Key + Ordered + Copy + Owned> { ladders: Map<Item, Ladder> }
-  claim every _, ladder in @ladders { ladder.is_valid() }
+pub type Thresholds<Item: Key + Ordered + Copy + Owned> { ladders: SteadyMap<Item, Ladder> }
+  claim every item: Item {
+    if @ladders.get(item) is some(ladder) { ladder.is_valid() }
+  }
 
 // Whether the entry is recorded as needing this amount of the item.
 pub spec fn Thresholds.has(self, item: Item, amount: Int, id: Id) -> Bool {
@@ -19,7 +22,7 @@ pub spec fn Thresholds.has(self, item: Item, amount: Int, id: Id) -> Bool {
 pub fn Thresholds.new() -> Thresholds<Item> {
   claim every item: Item, amount: Int, id: Id { not result.has(item, amount, id) }
 
-  Thresholds { ladders: Map() }
+  Thresholds { ladders: SteadyMap.new() }
 }
 
 // Records each quantity that an entry needs.
@@ -49,8 +52,13 @@ fn Thresholds.add_rung(edit self, item: read Item, amount: Int, id: Id) {
       == ((old self).has(i, a, other) or (i == item and a == amount and other == id))
   }
 
-  edit ladder = @ladders.get_or_insert(item, SortedMap.new())
-  _ = ladder.put((amount, id), ())
+  if edit @ladders.get(item) is some(ladder) {
+    _ = ladder.put((amount, id), ())
+  } else {
+    var ladder = Ladder.new()
+    _ = ladder.put((amount, id), ())
+    @ladders.put(item, ladder)
+  }
 }
 
 // Undoes an `add` that had the same arguments.
@@ -82,9 +90,9 @@ fn Thresholds.remove_rung(edit self, item: read Item, amount: Int, id: Id) {
       == ((old self).has(i, a, other) and not (i == item and a == amount and other == id))
   }
 
-  edit ladder = @ladders[item]
+  edit ladder = @ladders.get(item) else never
   _ = ladder.remove((amount, id))
-  if ladder.is_empty() { @ladders.swap_remove(item) }
+  if ladder.is_empty() { @ladders.remove(item) }
 }
 
 // Whether any entry needs exactly this amount of the item. That's one search, however many do.

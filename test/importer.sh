@@ -53,6 +53,14 @@ fn buy_parts_for(edit workshop: Workshop, needs: Bag<Part>) {
   _ = workshop.add_stock(workshop.shortfall(needs))
 }
 
+fn add_kit(edit workshop: Workshop, needs: Bag<Part>, name: Str) {
+  claim every other: Bag<Part> {
+    if (old workshop).possible().has(other) { workshop.possible().has(other) }
+  }
+
+  workshop.put(needs, Kit { name })
+}
+
 fn names(workshop: Workshop, keys: [Bag<Part>]) -> Text {
   keys.sorted().map(needs => workshop.at(needs).name).join(", ")
 }
@@ -62,7 +70,7 @@ fn main() {
   (shelf, hook) = (Bag.of([(nut, 4), (bolt, 4)]), Bag.of_items([bolt]))
   var workshop = Workshop.new()
   workshop.put(shelf, Kit { name: "shelf" })
-  workshop.put(hook, Kit { name: "hook" })
+  add_kit(edit workshop, hook, "hook")
   workshop.put(Bag.empty(), Kit { name: "rest" })
   workshop.remove(Bag.empty())
   Console.print("{workshop.size()} kits: {names(workshop, workshop.keys())}")

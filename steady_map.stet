@@ -1,0 +1,144 @@
+// A hash map in which a removal never touches another key.
+//
+// A Map fills a removed entry's place with its last one, and as JavaScript it hashes that one's key
+// again to do so. A key or an item can be any length, so this leaves a gap there instead, which the
+// next new key fills.
+
+import ./ids { Id, Ids }
+
+// A Map's keys have to differ, so each gap holds its own position.
+type Slot<K> = held(K) | gap(Id)
+
+// An entry's id is its position among the slots.
+pub type SteadyMap<K: Key + Copy + Owned, V: Owned> {
+  slots: Map<Slot<K>, V?>,
+  pub readonly ids: Ids,
+}
+  claim @slots.size == @ids.positions.size
+  claim every id in 0..@slots.size {
+    match @slots.key_at(id) {
+      :held(_) => @ids.has(id) and @slots.value_at(id) is not none
+      :gap(position) => not @ids.has(id) and position == id
+    }
+  }
+
+// What `put` did: it added an entry with this id, or replaced this value.
+pub type Stored<V> = added(Id) | replaced(V)
+
+pub fn SteadyMap.new() -> SteadyMap<K, V> { SteadyMap { slots: Map(), ids: Ids.new() } }
+
+pub fn SteadyMap.size(self) -> Size { @ids.size }
+
+pub fn SteadyMap.id_of(self, key: read K) -> Id? {
+  claim if result is some(id) { @ids.has(id) and @key_of(id) == key }
+
+  @slots.position(:held(key))
+}
+
+pub fn SteadyMap.has(self, key: read K) -> Bool { @get(key) is not none }
+
+// Returns the key of an entry that's in the map.
+pub fn SteadyMap.key_of(self, id: Id) -> read K {
+  :held(key) = @slots.key_at(id) else never
+  key
+}
+
+pub fn SteadyMap.value_of(self, id: Id) -> read V {
+  proved require @ids.has(id)
+
+  @slots.value_at(id) else never
+}
+
+pub fn SteadyMap.get(self, key: read K) -> edit V? { try @slots.value_at(try @id_of(key)) }
+
+// It takes no time for the gaps.
+pub fn SteadyMap.keys(self) -> List<K> { @ids.in_use().map(id => @key_of(id)) }
+
+pub fn SteadyMap.put(edit self, key: read K, take value: V) -> ignorable Stored<V> {
+  claim identical(@get(key), some(old value)) and @keeps_all_but(key, old self)
+  claim match result {
+    :added(id) => not (old self).has(key)
+      and @id_of(key) == id
+      and identical(@key_of(id), key)
+      and not (old @ids).has(id)
+      and @keeps_ids_but(id, old self)
+      and id <= (old @ids).positions.size
+      and @ids.positions.size == max(id + 1, (old @ids).positions.size)
+    :replaced(replaced) => identical((old self).get(key), some(replaced))
+      and identical(@ids, old @ids)
+      and @keeps_ids_but(-1, old self)
+  }
+
+  if @slots.put(:held(key), some(value)) is some(replaced) { return :replaced(replaced else never) }
+
+  // The new key is last, so it's the one that moves into the gap, if its id is an old one.
+  id = @ids.push()
+  _ = @slots.swap_remove(:gap(id))
+  :added(id)
+}
+
+// Removes an entry, and returns its id and its value.
+pub fn SteadyMap.remove(edit self, key: read K) -> ignorable (Id, V)? {
+  claim not @has(key) and @keeps_all_but(key, old self)
+  claim match result {
+    some((id, value)) => (old self).id_of(key) == id
+      and identical((old self).get(key), some(value))
+      and not @ids.has(id)
+      and @keeps_ids_but(id, old self)
+      and @ids.positions.size == (old @ids).positions.size
+    none => identical(self, old self)
+  }
+
+  id = try @id_of(key)
+  _ = @ids.swap_remove(@ids.positions[id])
+
+  // The gap is last, so it's what moves into the key's place.
+  _ = @slots.put(:gap(id), none)
+  (id, (@slots.swap_remove(:held(key)) else never) else never)
+}
+
+// Whether every other key has the place and the value that it had before.
+spec fn SteadyMap.keeps_all_but(self, key: K, before: SteadyMap<K, V>) -> Bool {
+  every other: K {
+    other == key
+      or (@id_of(other) == before.id_of(other) and identical(@get(other), before.get(other)))
+  }
+}
+
+// Whether every other id stands for the key that it did before, or still for none.
+pub spec fn SteadyMap.keeps_ids_but(self, id: Id, before: SteadyMap<K, V>) -> Bool {
+  every other: Id {
+    other == id
+      or (@ids.has(other) == before.ids.has(other)
+        and if @ids.has(other) { identical(@key_of(other), before.key_of(other)) })
+  }
+}
+
+// Each entry's key leads back to its id, so no two have the same key.
+pub proof fn SteadyMap.keys_lead_back(self) {
+  claim every id: Id {
+    if @ids.has(id) { @id_of(@key_of(id)) == id }
+  }
+}
+
+// What `f` gives for the entry in each slot, or `for_gap` where there's none.
+pub spec fn SteadyMap.by_slot<K: Key + Copy + Owned, V: Owned, R: Exact>(
+  self,
+  f: fn(K, V) -> R,
+  for_gap: R,
+) -> [R] {
+  @slots.entry_list().map(slot => if slot.key is :held(key) and slot.value is some(value) {
+    f(key, value)
+  } else {
+    for_gap
+  })
+}
+
+// The sum of `f` over all the entries.
+pub spec fn SteadyMap.total(self, f: fn(K, V) -> Int) -> Int {
+  @slots.entry_list().sum(slot => if slot.key is :held(key) and slot.value is some(value) {
+    f(key, value)
+  } else {
+    0
+  })
+}
