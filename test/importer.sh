@@ -105,3 +105,14 @@ fn main() {
   Console.print("{cookbook.adjust(phrase, 2).now_possible.size} possible")
 }
 END
+
+# The prover doesn't see by itself that two items which hold a () are the same if they're equal.
+expect_release units 1 <<'END'
+import kitchen/ingredients { Bag, IngredientMap }
+
+fn main() {
+  var map = IngredientMap<(Int, ()), Text>.new()
+  map.put(Bag.of([((1, ()), 1)]), "one")
+  Console.print("{map.adjust((1, ()), 1).now_possible.size}")
+}
+END
