@@ -399,6 +399,7 @@ pub fn use_every_item_type(
   part: Part,
   tagged: TaggedPart,
   kit: Bag<Text>,
+  marked: (Int, ()),
 ) {
   use_map(number)
   use_map(letter)
@@ -407,4 +408,5 @@ pub fn use_every_item_type(
   use_map(part)
   use_map(tagged)
   use_map(kit)
+  use_map(marked)
 }

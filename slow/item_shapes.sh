@@ -1,7 +1,7 @@
 #!/bin/sh
 # An importer's release proves the claims on the package's types again, for its own kind of item. So
 # this releases a program that makes each kind of call with each way of building an item. It takes
-# about a minute. Run it from the project's top after any change to a proof.
+# a few minutes. Run it from the project's top after any change to a proof.
 set -eu
 
 package=$PWD
@@ -16,6 +16,9 @@ import kitchen/ingredients { Bag, IngredientMap }
 
 data Part { name: Text, tags: List<Text> }
 Part is Ordered
+
+data Marked { mark: (), name: Text }
+Marked is Ordered
 
 fn works<Item: Key + Ordered + Copy + Owned>(a: Item, b: Item) -> Bool {
   kit = Bag.of([(b, 1), (a, 2)])
@@ -63,10 +66,15 @@ fn main() {
   try_items("record with a list", plain, coated)
   try_items("bag", one, two)
   try_items<(List<List<Int>>, Part, Bool)>("nested", ([[1]], plain, true), ([[1]], coated, false))
+  try_items<(Int, ())>("unit in a tuple", (1, ()), (2, ()))
+  try_items("unit in a record", Marked { mark: (), name: "a" }, Marked { mark: (), name: "b" })
+  try_items<List<()>>("unit in a list", [], [()])
+  try_items("unit in a bag", Bag.of_items([(1, ())]), Bag.of_items([(2, ())]))
 }
 END
 
 stet add "$package" kitchen/ingredients
 stet release
 out/main >printed
-printf '%s: ok\n' byte bytes array 'record with a list' bag nested | diff -u - printed
+printf '%s: ok\n' byte bytes array 'record with a list' bag nested \
+  'unit in a tuple' 'unit in a record' 'unit in a list' 'unit in a bag' | diff -u - printed
