@@ -59,6 +59,7 @@ pub fn Bag.of(pairs: [(Item, Int)]) -> Bag<Item> fails CountError<Item> {
     // An importer whose items are nested can't be released without this step.
     prove total == total_of(pairs, item)
 
+    // Nor without this one.
     prove every portion in portions { portion.item < item } by {
       order_is_strict(portion.item, sums[at - 1].0, item)
     }

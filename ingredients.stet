@@ -477,6 +477,16 @@ pub fn IngredientMap.make(edit self, needs: Bag<Item>, times: Int) -> Report<Ite
   // The stock and the demand fall by as much as each other, so the balance stays as it is.
   _ = @plan.change([(needs, -times)], @catalog) catch _ { never }
   moves = @on_hand.move_to(levels, @catalog)
+
+  // An importer whose items are records that hold a () can't be released without these steps.
+  prove every item: Item {
+    @on_hand.levels.count(item) == (old @on_hand).levels.count(item) - times * needs.count(item)
+  }
+
+  prove every item: Item {
+    @plan.demands.count(item) == (old @plan).demands.count(item) - times * needs.count(item)
+  }
+
   Report { now_possible: moves.gained, now_impossible: moves.lost }
 }
 

@@ -237,6 +237,10 @@ pub fn take_extra<Item: Key + Ordered + Copy + Owned>(
     })
 
   _ = map.take_stock(needs)
+  prove every item: Item {
+    (map.shopping_list().count(item) == (old map).shopping_list().count(item))
+      == (needs.count(item) <= (old map).spare(item))
+  }
 }
 
 // No slip overfills a bin: an item only rises above its capacity to the very amount that the plan

@@ -32,13 +32,20 @@ pub fn SteadyMap.size(self) -> Size { @ids.size }
 pub fn SteadyMap.id_of(self, key: read K) -> Id? {
   claim if result is some(id) { @ids.has(id) and @key_of(id) == key }
 
+  // This says that equal keys get the same answer, which the prover can't see if they hold a ().
+  claim every id in 0..@slots.size {
+    if @slots.key_at(id) == :held(key) { result == id }
+  }
+
+  proof finds_equal_keys(@slots, :held(key))
   @slots.position(:held(key))
 }
 
 pub fn SteadyMap.has(self, key: read K) -> Bool { @get(key) is not none }
 
-// Returns the key of an entry that's in the map.
 pub fn SteadyMap.key_of(self, id: Id) -> read K {
+  require 0 <= id < @slots.size and @slots.key_at(id) is :held(_)
+
   :held(key) = @slots.key_at(id) else never
   key
 }
@@ -118,6 +125,12 @@ pub spec fn SteadyMap.keeps_ids_but(self, id: Id, before: SteadyMap<K, V>) -> Bo
 pub proof fn SteadyMap.keys_lead_back(self) {
   claim every id: Id {
     if @ids.has(id) { @id_of(@key_of(id)) == id }
+  }
+}
+
+proof fn finds_equal_keys<K: Key + Copy + Owned, V: Owned>(map: Map<K, V>, key: K) {
+  claim every at in 0..map.size {
+    if map.key_at(at) == key { map.position(key) == at }
   }
 }
 
