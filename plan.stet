@@ -350,11 +350,18 @@ fn set_count<Item: Key + Ordered + Copy + Owned>(
   claim every item: Item {
     total_demand(planned, item)
       == total_demand(old planned, item) + needs.count(item) * (count - (old planned).count(needs))
+  } by {
+    planned.counts.total_differs_at(
+      needs,
+      (old planned).counts,
+      (key, times) => key.count(item) * times,
+    )
   }
 
   planned.set(needs, count)
 }
 
+// An empty plan demands nothing.
 pub proof fn nothing_is_planned<Item: Key + Ordered + Copy + Owned>(
   planned: Tally<Bag<Item>>,
   item: Item,

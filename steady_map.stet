@@ -104,9 +104,9 @@ pub fn SteadyMap.remove(edit self, key: read K) -> ignorable (Id, V)? {
   (id, (@slots.swap_remove(:held(key)) else never) else never)
 }
 
-// Whether every other key has the place and the value that it had before.
-spec fn SteadyMap.keeps_all_but(self, key: K, before: SteadyMap<K, V>) -> Bool {
-  every other: K {
+// Whether no key has moved, and every key but one is there if it was before, with the same value.
+pub spec fn SteadyMap.keeps_all_but(self, key: K, before: SteadyMap<K, V>) -> Bool {
+  (not @has(key) or not before.has(key) or @id_of(key) == before.id_of(key)) and every other: K {
     other == key
       or (@id_of(other) == before.id_of(other) and identical(@get(other), before.get(other)))
   }
@@ -128,6 +128,7 @@ pub proof fn SteadyMap.keys_lead_back(self) {
   }
 }
 
+// The prover only sees this for keys that hold a () if it's a lemma of its own.
 proof fn finds_equal_keys<K: Key + Copy + Owned, V: Owned>(map: Map<K, V>, key: K) {
   claim every at in 0..map.size {
     if map.key_at(at) == key { map.position(key) == at }
@@ -148,10 +149,30 @@ pub spec fn SteadyMap.by_slot<K: Key + Copy + Owned, V: Owned, R: Exact>(
 }
 
 // The sum of `f` over all the entries.
-pub spec fn SteadyMap.total(self, f: fn(K, V) -> Int) -> Int {
-  @slots.entry_list().sum(slot => if slot.key is :held(key) and slot.value is some(value) {
-    f(key, value)
-  } else {
-    0
-  })
+pub spec fn SteadyMap.total(self, f: fn(K, V) -> Int) -> Int { @by_slot(f, 0).sum() }
+
+// A change to one key only changes that key's part of a total.
+pub proof fn SteadyMap.total_differs_at(self, key: K, before: SteadyMap<K, V>, f: fn(K, V) -> Int) {
+  require @keeps_all_but(key, before)
+
+  claim @total(f) - (if @get(key) is some(value) { f(key, value) } else { 0 })
+    == before.total(f) - (if before.get(key) is some(value) { f(key, value) } else { 0 })
+
+  @keys_lead_back()
+  before.keys_lead_back()
+  at = @id_of(key) else before.id_of(key) else -1
+  sums_differ_at(@by_slot(f, 0), before.by_slot(f, 0), at)
+}
+
+// The same for two lists, of which one may be longer.
+proof fn sums_differ_at(a: [Int], b: [Int], at: Int) {
+  decreases a.size + b.size
+  require every i in 0..max(a.size, b.size) { i == at or (a.get(i) else 0) == (b.get(i) else 0) }
+
+  claim a.sum() - (a.get(at) else 0) == b.sum() - (b.get(at) else 0)
+
+  if a.size + b.size > 0 {
+    last = max(a.size, b.size) - 1
+    sums_differ_at(a[..min(a.size, last)], b[..min(b.size, last)], at)
+  }
 }

@@ -16,6 +16,8 @@ pub fn Tally.set(edit self, item: read Item, count: Int) {
     @count(other) == if other == item { count } else { (old self).count(other) }
   }
 
+  claim @counts.keeps_all_but(item, old @counts)
+
   if count == 0 { @counts.remove(item) } else { @counts.put(item, count) }
 }
 
