@@ -95,7 +95,7 @@ Possible entries, near misses, shortfalls and `times` go by the whole stock. An 
 If your program is from before there were plans, note that a `Report` has gained two lists. `==` compares those too, and a pattern that names only the old two needs a `..` after them.
 
 ## Speed
-For each item, the map orders the entries by the amount that they need, so a change to the stock or the plan takes a search and then a step for each threshold that the stock or the spare stock crosses, from before the change to after it. Listing takes time only for what's listed, and `put` and `remove` only for the key that they're given, though removing a planned entry also costs what dropping it from the plan would. A stock change looks up the capacities of just the items that it raises. If one would be passed, one more search tells whether an entry needs that amount, however many do. As with any hash table, a call now and then also pays for one to grow. All of that goes for a JavaScript release too. bench/main.stet fills a map with a million entries of six items each. On our machine that program took about 410 MB, 4 µs for a `put` or a `remove`, and 5 µs for a stock change that crosses some 60 thresholds. It plans nothing. Planning all of those entries in one batch took 2 s, and making one then took under 2 µs.
+For each item, the map orders the entries by the amount that they need, so a change to the stock or the plan takes a search and then a step for each threshold that the stock or the spare stock crosses, from before the change to after it. Listing takes time only for what's listed, and `put` and `remove` only for the key that they're given, though removing a planned entry also costs what dropping it from the plan would. A stock change looks up the capacities of just the items that it raises. If one would be passed, one more search tells whether an entry needs that amount, however many do. As with any hash table, a call now and then also pays for one to grow. All of that goes for a JavaScript release too. bench/main.stet fills a map with a million entries of six items each. On our machine that program took about 420 MB, 4 µs for a `put` or a `remove`, and 5 µs for a stock change that crosses some 60 thresholds. It plans nothing. Planning all of those entries in one batch took 2 s, and making one then took under 2 µs.
 
 ## What's proved
 - An entry is listed as possible, once, exactly when the stock covers every quantity in its key, which is exactly when `take_stock` accepts that key. It's listed as a near miss, once, exactly when it's short of one to `near_limit` different items.
@@ -118,8 +118,8 @@ For each item, the map orders the entries by the amount that they need, so a cha
 - When an item's stock moves from one amount to another, the search for crossed thresholds finds just the entries for which one amount is enough and the other isn't.
 
 ### Where the proofs stop
-- **They're for particular types.** Each is checked for items that are an Int, a Char, a Text, a `(Text, Int)` tuple, a record of a Text and an Int, a record of a Text and a list of them, and a bag of Texts, with Int values. To have a rule proved for your own types, put a claim on a function of yours that calls the package, as the program in test/importer.sh does.
-- **The list of claims shows fewer types than are proved.** `stet prove` checks each program here for the types that it uses, and proved.stet uses all seven, but `--list-claims` names just one program's. To see the others, name a function, as in `stet prove ingredients.stet apply`.
+- **They're for particular types.** Each is checked for items that are an Int, a Char, a Text, a `(Text, Int)` or `(Int, ())` tuple, a record of a Text and an Int, a record of a Text and a list of them, and a bag of Texts, with Int values. To have a rule proved for your own types, put a claim on a function of yours that calls the package, as the program in test/importer.sh does.
+- **The list of claims shows fewer types than are proved.** `stet prove` checks each program here for the types that it uses, and proved.stet uses all eight, but `--list-claims` names just one program's. To see the others, name a function, as in `stet prove ingredients.stet apply`.
 - They say nothing about a call that panics or never ends, and they assume the claims of Stet's own libraries.
 - None of them is about speed.
 
@@ -127,7 +127,7 @@ For each item, the map orders the entries by the amount that they need, so a cha
 - That a stock change, accepted or refused, a plan change and `make` do no work for other entries whose threshold isn't crossed, or for the rest of the stock, the plan or the capacities, that `put` and `remove` do no more than Speed says, and that `possible()`, `near_misses()`, `extras()`, `keys()`, `plan()`, `stock()` and `shopping_list()` work only on what they list. tests/work.tests counts the steps of each, for Int items, and compares small maps with large ones.
 - That in a JavaScript release, changes take no time for another entry's long key or long item. test/javascript.sh times them.
 - Printing, and the order that bags sort in.
-- That another project can add the package and release it. Its release repeats some of the proofs for its own item type, so this could fail for one that hasn't been tried, and does for the tuple `(Int, ())`. test/importer.sh tries the example above, records and lists. slow/item_shapes.sh, which the gate doesn't run, tries the plan and capacities too, with bytes, arrays, bags and nested items.
+- That another project can add the package and release it. Its release repeats some of the proofs for its own item type, so this could fail for one that hasn't been tried. test/importer.sh tries the example above, records, lists and `(Int, ())`. slow/item_shapes.sh, which the gate doesn't run, tries the plan and capacities too, with bytes, arrays, bags, nested items and items that hold a `()`.
 
 The tests also compare the whole map with a plain model, on generated steps, and with a full scan of thousands of entries. The times and the memory under Speed were measured by hand.
 
