@@ -30,10 +30,6 @@ pub fn Ids.in_use(self) -> [Id] {
     every i in 0..j { result[i] != result[j] }
   }
 
-  prove every id: Id {
-    if @has(id) { @by_position[..@size][@positions[id]] == id }
-  }
-
   @by_position[..@size]
 }
 

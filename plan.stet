@@ -166,12 +166,8 @@ fn Plan.demands_after(self, steps: [(Bag<Item>, Int)]) -> List<(Item, Int)> fail
     parts_of_demand(@planned, steps, item)
   }
 
-  // Without this step and the next, some items need the prover's longer search.
-  prove every item in too_large { @demands.count(item) + demand_of(steps, item) > Int.max_value() }
-
   demands = @demands.after(changes, (_, _) => true) catch error {
     :too_large(item) = error else never
-    prove @demands.count(item) + demand_of(steps, item) > Int.max_value()
     too_large.push(item)
     []
   }

@@ -285,10 +285,6 @@ pub fn reorder<Item: Key + Ordered + Copy + Owned>(
 ) -> Bool {
   claim if is_permutation(changes, reordered) { result }
 
-  prove if is_permutation(changes, reordered) {
-    every other: Item { total_of(changes, other) == total_of(reordered, other) }
-  }
-
   var first = copy map, second = copy map
   is_first_accepted = {
     _ = first.apply(changes)

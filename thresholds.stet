@@ -103,11 +103,6 @@ pub fn Thresholds.has_amount(self, item: read Item, amount: Int) -> Bool {
   rest = ladder.iter().at_least((amount, Int.min_value()))
   tied = rest.at_most((amount, Int.max_value()))
   prove every rung in tied.entries() { rung.key.0 == amount and @has(item, amount, rung.key.1) }
-  prove every id: Id {
-    if @has(item, amount, id) {
-      any rung in tied.entries() { rung.key.1 == id }
-    }
-  }
 
   tied.any((_, _) => true)
 }
@@ -153,7 +148,6 @@ pub fn Thresholds.between(self, item: read Item, low: Int, high: Int) -> List<Id
   }
 
   ids = crossed.map((rung, _) => rung.1)
-  prove ids.size == rungs.size
   prove every i in 0..ids.size { ids[i] == rungs[i].key.1 }
   ids
 }
