@@ -8,7 +8,7 @@
 5. The stock, planned counts and demands stay between zero and the largest Int, and anything that's refused changes nothing.
 6. An entry can be made as many times as the map says, and not once more.
 7. A change to the stock or the plan, or making an entry, touches only the entries that it names, and those whose threshold the stock or the spare stock crosses from before the change to after it. That holds whatever the capacities, and a refused change crosses none.
-8. Listing takes time only for what's listed, and `put` and `remove` only for their own key. Removing a planned entry may also cost what dropping it from the plan would. In any kind of release, removing or making an entry takes no time for the length of another key, or of an item in one, apart from the call now and then that pays for a hash table to grow.
+8. Listing takes time only for what's listed, and `put` and `remove` only for their own key. Removing a planned entry may also cost what dropping it from the plan would. In any kind of release, removing or making an entry takes no time for the length of another key, or of an item in one, except that in JavaScript, the call that first needs a larger hash table hashes that table's keys again, once.
 9. If several items of a batch are at fault, the error names the first in the items' own order, whatever is wrong with it. An item that rule 17 allows to rise isn't at fault. A batch of plan changes names its first bad key in the bags' own order, and an item only if no key is bad.
 10. An item's demand is the total over the plan of each key's quantity times its planned count. Only entries are planned.
 11. After the shopping list is added to the stock, the whole plan can be made, in any order. Nothing less would do.

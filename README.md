@@ -95,7 +95,7 @@ Possible entries, near misses, shortfalls and `times` go by the whole stock. An 
 If your program is from before there were plans, note that a `Report` has gained two lists. `==` compares those too, and a pattern that names only the old two needs a `..` after them.
 
 ## Speed
-For each item, the map orders the entries by the amount that they need, so a change to the stock or the plan takes a search and then a step for each threshold that the stock or the spare stock crosses, from before the change to after it. Listing takes time only for what's listed, and `put` and `remove` only for the key that they're given, though removing a planned entry also costs what dropping it from the plan would. A stock change looks up the capacities of just the items that it raises. If one would be passed, one more search tells whether an entry needs that amount, however many do. As with any hash table, a call now and then also pays for one to grow. All of that goes for a JavaScript release too. bench/main.stet fills a map with a million entries of six items each. On our machine that program took about 420 MB, 4 µs for a `put` or a `remove`, and 5 µs for a stock change that crosses some 60 thresholds. It plans nothing. Planning all of those entries in one batch took 2 s, and making one then took under 2 µs.
+For each item, the map orders the entries by the amount that they need, so a change to the stock or the plan takes a search and then a step for each threshold that the stock or the spare stock crosses, from before the change to after it. Listing takes time only for what's listed, and `put` and `remove` only for the key that they're given, though removing a planned entry also costs what dropping it from the plan would. A stock change looks up the capacities of just the items that it raises. If one would be passed, one more search tells whether an entry needs that amount, however many do. As with any hash table, a call now and then also pays for one to grow. All of that goes for a JavaScript release too, though there a table that grows reads each of its keys again. bench/main.stet fills a map with a million entries of six items each. On our machine that program took about 420 MB, 4 µs for a `put` or a `remove`, and 5 µs for a stock change that crosses some 60 thresholds. It plans nothing. Planning all of those entries in one batch took 2 s, and making one then took under 2 µs.
 
 ## What's proved
 - An entry is listed as possible, once, exactly when the stock covers every quantity in its key, which is exactly when `take_stock` accepts that key. It's listed as a near miss, once, exactly when it's short of one to `near_limit` different items.

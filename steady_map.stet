@@ -25,7 +25,15 @@ pub type SteadyMap<K: Key + Copy + Owned, V: Owned> {
 // What `put` did: it added an entry with this id, or replaced this value.
 pub type Stored<V> = added(Id) | replaced(V)
 
-pub fn SteadyMap.new() -> SteadyMap<K, V> { SteadyMap { slots: Map(), ids: Ids.new() } }
+// A native Map hashes no keys while it has room for only 8, and then all of them at once. A removal
+// could be the call that pays for that, so the slots start with more room.
+const first_room = 9
+
+pub fn SteadyMap.new() -> SteadyMap<K, V> {
+  var slots = Map<Slot<K>, V?>()
+  slots.reserve(first_room)
+  SteadyMap { slots, ids: Ids.new() }
+}
 
 pub fn SteadyMap.size(self) -> Size { @ids.size }
 

@@ -327,6 +327,29 @@ test "no call does work for the items of a key that it wasn't given" (calls: Lis
   }
 }
 
+test "no size of map makes a call pay for a long key that it wasn't given" {
+  count = each(1..=40)
+  var twins = Twins { small: Workshop.new(), crowded: Workshop.new() }
+  for (padding, is_crowded) in [(0, false), (long_key_size, true)] {
+    edit map = if is_crowded { twins.crowded } else { twins.small }
+    map.put(other_key(0, padding), 0)
+    plan_if_there(edit map, other_key(0, padding))
+    for n in 1..=count {
+      map.put(Bag.of([(bolt, n)]), n)
+      plan_if_there(edit map, Bag.of([(bolt, n)]))
+    }
+  }
+
+  if each(false, true) {
+    twins = Twins { small: copy twins.small, crowded: copy twins.crowded }
+  }
+
+  needs = Bag.of([(bolt, count)])
+  twins.expect_same_work((edit map) => buy_and_make_planned(edit map, needs))
+  twins.expect_same_work((edit map) => { expect map.remove(needs) == count })
+  twins.expect_same_work((edit map) => { expect map.put(needs, 0) is none })
+}
+
 test "putting and removing an entry does no work for the rest of the map" {
   floor = each(floors)
   var twins = Twins.new(floor)
