@@ -1,4 +1,4 @@
-// The small kitchen that the tickets' cases start from.
+// A small kitchen for tests to start from, with three recipes and enough in stock for each.
 
 import ingredients { Bag, IngredientMap, Report }
 
@@ -21,10 +21,16 @@ pub fn jam() -> Bag<Text> { bag([("jam", 1)]) }
 
 pub fn menu() -> List<(Bag<Text>, Int)> { [(omelet(), 1), (pancakes(), 2)] }
 
-pub fn kitchen() -> Kitchen {
-  var map = Kitchen.new()
+// Has just the two recipes that share the eggs, and nothing in stock.
+pub fn bare_kitchen(near_limit: Size = 1) -> Kitchen {
+  var map = Kitchen.new(near_limit)
   map.put(pancakes(), "pancakes")
   map.put(omelet(), "omelet")
+  map
+}
+
+pub fn kitchen(near_limit: Size = 1) -> Kitchen {
+  var map = bare_kitchen(near_limit)
   map.put(toast(), "toast")
   _ = map.apply([("bread", 4), ("butter", 30), ("egg", 6), ("flour", 1000)])
   map
