@@ -3,15 +3,12 @@
 # this releases a program that makes each kind of call with each way of building an item. It takes
 # a few minutes. Run it from the project's top after any change to a proof.
 set -eu
+. test/support/project.sh
 
-package=$PWD
-scratch=$(mktemp -d)
-trap 'rm -rf "$scratch"' EXIT
-cd "$scratch"
-mkdir src
-cp "$package/package.stet" .
+all_ok=$(printf '%s: ok\n' byte bytes array 'record with a list' bag nested \
+  'unit in a tuple' 'unit in a record' 'unit in a list' 'unit in a bag')
 
-cat >src/main.stet <<'END'
+expect_release shapes "$all_ok" <<'END'
 import kitchen/ingredients { Bag, IngredientMap }
 
 data Part { name: Text, tags: List<Text> }
@@ -72,9 +69,3 @@ fn main() {
   try_items("unit in a bag", Bag.of_items([(1, ())]), Bag.of_items([(2, ())]))
 }
 END
-
-stet add "$package" kitchen/ingredients
-stet release
-out/main >printed
-printf '%s: ok\n' byte bytes array 'record with a list' bag nested \
-  'unit in a tuple' 'unit in a record' 'unit in a list' 'unit in a bag' | diff -u - printed

@@ -2,22 +2,7 @@
 # Adds the package to other projects, as README.md says to, and releases and runs them. A change can
 # pass every test and proof here and still get an importer's release rejected.
 set -eu
-
-package=$PWD
-scratch=$(mktemp -d)
-trap 'rm -rf "$scratch"' EXIT
-
-# Makes a project of the program on standard input, and expects its release to print $2.
-expect_release() {
-  mkdir -p "$scratch/$1/src"
-  cd "$scratch/$1"
-  cat >src/main.stet
-  cp "$package/package.stet" .
-  stet add "$package" kitchen/ingredients
-  stet release
-  out/main >printed
-  printf '%s\n' "$2" | diff -u - printed
-}
+. test/support/project.sh
 
 # The example in README.md, as it's written there.
 sed -n '/^```stet$/,/^```$/p' README.md | grep -v '^```' | expect_release readme 'pancakes

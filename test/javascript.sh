@@ -2,15 +2,9 @@
 # Times calls in a release that's made with --js. That has hash tables of its own, and doesn't count
 # steps, so tests/work.tests says nothing about it.
 set -eu
+. test/support/project.sh
 
-package=$PWD
-scratch=$(mktemp -d)
-trap 'rm -rf "$scratch"' EXIT
-cd "$scratch"
-mkdir src
-cp "$package/package.stet" .
-
-cat >src/main.stet <<'END'
+enter_project timings <<'END'
 import kitchen/ingredients { Bag, IngredientMap }
 import random
 
@@ -130,5 +124,4 @@ fn main() -> u8 {
 }
 END
 
-stet add "$package" kitchen/ingredients
 stet run --js --release src/main.stet
