@@ -124,7 +124,7 @@ For each item, the map orders the entries by the amount that they need, so a cha
 - None of them is about speed.
 
 ### Only tested
-- That a stock change, accepted or refused, a plan change and `make` do no work for other entries whose threshold isn't crossed, or for the rest of the stock, the plan or the capacities, that `put` and `remove` do no more than Speed says, and that `possible()`, `near_misses()`, `extras()`, `keys()`, `plan()`, `stock()` and `shopping_list()` work only on what they list. tests/work.tests counts the steps of each, for Int items, and compares small maps with large ones.
+- That a stock change, accepted or refused, a plan change and `make` do no work for other entries whose threshold isn't crossed, or for the rest of the stock, the plan or the capacities, that `put` and `remove` do no more than Speed says, and that `possible()`, `near_misses()`, `extras()`, `keys()`, `plan()`, `stock()` and `shopping_list()` work only on what they list. The tests in tests/work/ count the steps of each, for Int items, and compare small maps with large ones.
 - That in a JavaScript release, changes take no more time for another entry's long key or long item than Speed says. test/javascript.sh times them.
 - Printing, and the order that bags sort in.
 - That another project can add the package and release it. Its release repeats some of the proofs for its own item type, so this could fail for one that hasn't been tried. test/importer.sh tries the example above, records, lists and `(Int, ())`. slow/item_shapes.sh, which the gate doesn't run, tries the plan and capacities too, with bytes, arrays, bags, nested items and items that hold a `()`.

@@ -1,6 +1,6 @@
 #!/bin/sh
 # Times calls in a release that's made with --js. That has hash tables of its own, and doesn't count
-# steps, so tests/work.tests says nothing about it.
+# steps, so tests/work/ says nothing about it.
 set -eu
 . test/support/project.sh
 
