@@ -1,14 +1,16 @@
 // The work of calls about short keys, in a map that also has long ones.
 
 import ingredients { Bag }
-import ./twins { Twins, Workshop, bolt, crowd_size, nut, steps_of }
+import ./twins { Twins, Workshop, bolt, crowd_size, nut, own_item, steps_of }
 
 test "crossing one threshold does no work for the rest of that entry's key" {
-  others = List.filled_by(crowd_size, n => (nut + n, 1))
-  var twins = Twins { small: Workshop.new(), crowded: Workshop.new() }
-  twins.small.put(Bag.of([(bolt, 1)]), 0)
-  twins.crowded.put(Bag.of(others + [(bolt, 1)]), 0)
-  _ = twins.crowded.apply(others)
+  var twins = Twins.empty()
+  twins.set_up_with(light: 0, heavy: crowd_size, change: (edit map, length) => {
+    others = List.filled_by(length, n => (own_item(n), 1))
+    map.put(Bag.of(others + [(bolt, 1)]), 0)
+    _ = map.apply(others)
+  })
+
   twins.expect_same_work((edit map) => { expect map.adjust(bolt, 1).now_possible.size == 1 })
   twins.expect_same_work((edit map) => { expect map.adjust(bolt, -1).now_impossible.size == 1 })
 }
@@ -37,7 +39,7 @@ type Call =
   | put(Pick)
   | remove(Pick)
   | look_up(Pick)
-  | make(Pick)
+  | take_stock(Pick)
   | plan(Pick)
   | make_planned(Pick)
   | put_other(Pick)
@@ -49,7 +51,7 @@ const long_key_size = 1200
 
 // Returns one of the other keys, made longer by `padding` items that are never in stock.
 fn other_key(pick: Pick, padding: Int) -> Bag<Int> {
-  Bag.of([(bolt, 1 + pick), (2, 1)] + List.filled_by(padding, n => (3 + n, 1)))
+  Bag.of([(bolt, 1 + pick)] + List.filled_by(1 + padding, n => (own_item(n), 1)))
 }
 
 fn short_key(pick: Pick) -> Bag<Int> { Bag.of([(bolt, 1 + pick), (nut, 1)]) }
@@ -60,7 +62,7 @@ fn look_up(map: Workshop, needs: Bag<Int>) {
   _ = (map.planned_count(needs), map.is_extra(needs), map.spare_times(needs))
 }
 
-fn buy_and_make(edit map: Workshop, needs: Bag<Int>) {
+fn buy_and_take(edit map: Workshop, needs: Bag<Int>) {
   _ = map.add_stock(needs)
   _ = (map.possible(), map.keys())
   _ = map.take_stock(needs)
@@ -79,49 +81,47 @@ fn buy_and_make_planned(edit map: Workshop, needs: Bag<Int>) {
 
 // The twins get the same entries in the same order, but the other keys are long in only one.
 test "no call does work for the items of a key that it wasn't given" (calls: List<Call>) {
-  short_others = List.filled_by(4, pick => other_key(pick, 0))
-  long_others = List.filled_by(4, pick => other_key(pick, long_key_size))
-  var twins = Twins { small: Workshop.new(), crowded: Workshop.new() }
+  short = List.filled_by(4, pick => other_key(pick, 0))
+  long = List.filled_by(4, pick => other_key(pick, long_key_size))
+  var twins = Twins.empty()
   for call in calls {
     match call {
       :put(pick) => twins.expect_same_work((edit map) => _ = map.put(short_key(pick), 0))
       :remove(pick) => twins.expect_same_work((edit map) => _ = map.remove(short_key(pick)))
       :look_up(pick) => twins.expect_same_work((edit map) => look_up(map, short_key(pick)))
-      :make(pick) => twins.expect_same_work((edit map) => buy_and_make(edit map, short_key(pick)))
+      :take_stock(pick) =>
+        twins.expect_same_work((edit map) => buy_and_take(edit map, short_key(pick)))
       :plan(pick) => twins.expect_same_work((edit map) => plan_if_there(edit map, short_key(pick)))
       :make_planned(pick) =>
         twins.expect_same_work((edit map) => buy_and_make_planned(edit map, short_key(pick)))
-      :plan_other(pick) => {
-        plan_if_there(edit twins.small, short_others[pick])
-        plan_if_there(edit twins.crowded, long_others[pick])
-      }
-      :put_other(pick) => {
-        twins.small.put(short_others[pick], 0)
-        twins.crowded.put(long_others[pick], 0)
-      }
-      :remove_other(pick) => {
-        twins.small.remove(short_others[pick])
-        twins.crowded.remove(long_others[pick])
-      }
+      :plan_other(pick) => twins.set_up_with(
+        short[pick],
+        long[pick],
+        (edit map, other) => plan_if_there(edit map, other),
+      )
+      :put_other(pick) =>
+        twins.set_up_with(short[pick], long[pick], (edit map, other) => _ = map.put(other, 0))
+      :remove_other(pick) =>
+        twins.set_up_with(short[pick], long[pick], (edit map, other) => _ = map.remove(other))
     }
   }
 }
 
 test "no size of map makes a call pay for a long key that it wasn't given" {
   count = each(1..=40)
-  var twins = Twins { small: Workshop.new(), crowded: Workshop.new() }
-  for (padding, is_crowded) in [(0, false), (long_key_size, true)] {
-    edit map = if is_crowded { twins.crowded } else { twins.small }
-    map.put(other_key(0, padding), 0)
-    plan_if_there(edit map, other_key(0, padding))
+  var twins = Twins.empty()
+  twins.set_up_with(other_key(0, 0), other_key(0, long_key_size), (edit map, other) => {
+    map.put(other, 0)
+    plan_if_there(edit map, other)
     for n in 1..=count {
       map.put(Bag.of([(bolt, n)]), n)
       plan_if_there(edit map, Bag.of([(bolt, n)]))
     }
-  }
+  })
 
+  // A copy's tables may have less room than the original's.
   if each(false, true) {
-    twins = Twins { small: copy twins.small, crowded: copy twins.crowded }
+    twins = Twins { light: copy twins.light, heavy: copy twins.heavy }
   }
 
   needs = Bag.of([(bolt, count)])

@@ -2,23 +2,41 @@
 
 import ingredients { Bag }
 import ./twins {
-  Twins, Workshop, batch_search_steps, bolt, crowd_size, floors, nut, small_map, span, steps_of,
+  Twins, Workshop, batch_search_steps, bolt, crowd_size, floors, nut, own_item, span,
 }
 
 test "a batch that's refused crosses no thresholds" {
-  var twins = Twins.new(each(floors))
+  var twins = Twins.with_crowd(each(floors))
   far = 4 * crowd_size
   twins.expect_same_work((edit map) => {
     expect map.apply([(bolt, far), (nut, -far)]) fails :negative(nut)
   })
 }
 
+test "a plan change that's refused crosses no thresholds" {
+  (floor, far) = (2 * crowd_size, 4 * crowd_size)
+  (crate, pallet) = (Bag.of([(bolt, far)]), Bag.of([(bolt, far + 1)]))
+  var twins = Twins.with_crowd(floor)
+
+  // The spare stock is in the span, and another crate would take it past half of the crowd.
+  twins.set_up((edit map) => {
+    map.put(crate, 0)
+    map.put(pallet, 0)
+    _ = map.adjust(bolt, far + span - 1)
+    _ = map.change_plan([(crate, 1)])
+  })
+
+  twins.expect_same_work((edit map) => {
+    expect map.change_plan([(crate, 1), (pallet, -1)]) fails :count_negative(pallet)
+  })
+}
+
 test "a change does no work for the capacities of items that it doesn't name" {
-  var twins = Twins { small: small_map(0), crowded: small_map(0) }
-  for n in 0..crowd_size {
-    _ = twins.crowded.adjust(2 + n, 2)
-    twins.crowded.set_capacity(2 + n, n % 4)
-  }
+  var twins = Twins.with_span()
+  twins.add_crowd((edit map, n) => {
+    _ = map.adjust(own_item(n), 2)
+    map.set_capacity(own_item(n), n % 4)
+  })
 
   twins.expect_same_work((edit map) => map.set_capacity(bolt, span))
   twins.expect_same_work((edit map) => _ = map.apply([(bolt, span), (nut, span)]))
@@ -29,7 +47,7 @@ test "a change does no work for the capacities of items that it doesn't name" {
 
 test "setting a capacity, or being refused by one, does no work for the rest of the map" {
   floor = each(floors)
-  var twins = Twins.new(floor)
+  var twins = Twins.with_crowd(floor)
   twins.expect_same_work((edit map) => map.set_capacity(bolt, 0))
   far = 4 * crowd_size
   twins.expect_same_work((edit map) => { expect map.adjust(bolt, far) fails :too_large(bolt) })
@@ -44,31 +62,31 @@ test "setting a capacity, or being refused by one, does no work for the rest of 
 }
 
 test "a change that passes a capacity does no work for the rest of the shopping list" {
-  var twins = Twins { small: Workshop.new(), crowded: Workshop.new() }
-  long_key = Bag.of(List.filled_by(crowd_size, item => (item, 1)))
-  twins.crowded.put(long_key, 0)
-  _ = twins.crowded.change_plan([(long_key, 2)])
-  twins.small.put(Bag.of([(bolt, 1)]), 0)
-  _ = twins.small.change_plan([(Bag.of([(bolt, 1)]), 2)])
+  var twins = Twins.empty()
+  twins.set_up_with(light: 0, heavy: crowd_size, change: (edit map, others) => {
+    needs = Bag.of([(bolt, 1)] + List.filled_by(others, n => (own_item(n), 1)))
+    map.put(needs, 0)
+    _ = map.change_plan([(needs, 2)])
+  })
+
   twins.expect_same_work((edit map) => map.set_capacity(bolt, 0))
   twins.expect_same_work((edit map) => { expect map.adjust(bolt, 3) fails :too_large(bolt) })
   twins.expect_same_work((edit map) => _ = map.adjust(bolt, 2))
 }
 
 test "a refusal does no work for the entries that need the very amount that was refused" {
-  var twins = Twins { small: Workshop.new(), crowded: Workshop.new() }
-  twins.small.put(Bag.of([(0, 1), (1, 1)]), 1)
-  for n in 1..=crowd_size { twins.crowded.put(Bag.of([(0, 1), (n, 1)]), n) }
-  for item in [0, 1] {
+  var twins = Twins.empty()
+  twins.set_up((edit map) => _ = map.put(Bag.of([(bolt, 1), (nut, 1)]), 0))
+  twins.add_crowd((edit map, n) => _ = map.put(Bag.of([(bolt, 1), (own_item(n), 1)]), n))
+  for item in [bolt, nut] {
     twins.expect_same_work((edit map) => map.set_capacity(item, 0))
   }
 
-  for changes in [[(0, 1), (1, 2)], [(0, 2), (1, 2)]] {
-    twins.expect_same_work((edit map) => { expect map.apply(changes) fails :too_large(_) })
+  for (bolts, at_fault) in [(1, nut), (2, bolt)] {
+    twins.expect_same_work((edit map) => {
+      expect map.apply([(bolt, bolts), (nut, 2)]) fails :too_large(at_fault)
+    })
   }
-
-  expect twins.crowded.apply([(0, 1), (1, 2)]) fails :too_large(1)
-  expect twins.crowded.apply([(0, 2), (1, 2)]) fails :too_large(0)
 }
 
 type Level = Int where 0 <= it <= span
@@ -79,13 +97,19 @@ type Turn = move_to(Level, Level) | overdraw(Level) | limit(Level, Level) | unli
 // How many entries tie for a threshold. A look at each costs more than `batch_search_steps`.
 const tie_size = 1000
 
-// Returns a map with `count` entries that need these amounts, and an item of their own that's never
-// in stock, and with one that needs just a bolt.
-fn tied_map(bolts: Level, nuts: Level, count: Int) -> Workshop {
-  var map = Workshop.new()
-  for n in 0..count { map.put(Bag.of([(bolt, bolts), (nut, nuts), (2 + n, 1)]), n) }
-  map.put(Bag.of([(bolt, 1)]), 0)
-  map
+// Both twins have an entry that needs just a bolt, and one that needs these amounts and an item of
+// its own that's never in stock. The heavy one has many like that.
+fn twins_tied_at(bolts: Level, nuts: Level) -> Twins {
+  var twins = Twins.empty()
+  twins.set_up_with(light: 1, heavy: tie_size, change: (edit map, count) => {
+    for n in 0..count {
+      map.put(Bag.of([(bolt, bolts), (nut, nuts), (own_item(n), 1)]), n)
+    }
+
+    map.put(Bag.of([(bolt, 1)]), 0)
+  })
+
+  twins
 }
 
 // Says which of these amounts the stock and the spare stock are enough for.
@@ -98,18 +122,12 @@ fn sides(map: Workshop, bolts: Level, nuts: Level) -> [Bool; 4] {
   ]
 }
 
-fn steps_to_try(edit map: Workshop, changes: [(Int, Int)]) -> Int {
-  steps_of(() => {
-    _ = map.apply(changes) catch _ {}
-  })
-}
-
 test "a stock change, accepted or refused, does no work for entries that it doesn't cross" (
   bolts: Level,
   nuts: Level,
   turns: List<Turn>,
 ) {
-  var twins = Twins { small: tied_map(bolts, nuts, 1), crowded: tied_map(bolts, nuts, tie_size) }
+  var twins = twins_tied_at(bolts, nuts)
   for turn in turns {
     (to_bolts, to_nuts) = match turn {
       :move_to(a, b) => (Int(a), Int(b))
@@ -124,19 +142,21 @@ test "a stock change, accepted or refused, does no work for entries that it does
         continue
       }
       :plan_pin => {
-        twins.change_plan([(Bag.of([(bolt, 1)]), 1)])
+        twins.set_up((edit map) => _ = map.change_plan([(Bag.of([(bolt, 1)]), 1)]))
         continue
       }
     }
 
-    before = sides(twins.small, bolts, nuts)
+    before = sides(twins.light, bolts, nuts)
     changes = [
-      (bolt, to_bolts - twins.small.in_stock(bolt)),
-      (nut, to_nuts - twins.small.in_stock(nut)),
+      (bolt, to_bolts - twins.light.in_stock(bolt)),
+      (nut, to_nuts - twins.light.in_stock(nut)),
     ]
-    alone = steps_to_try(edit twins.small, changes)
-    in_crowd = steps_to_try(edit twins.crowded, changes)
-    expect twins.crowded.stock() == twins.small.stock()
-    if sides(twins.small, bolts, nuts) == before { expect in_crowd <= alone + batch_search_steps }
+    extra_steps = twins.extra_steps((edit map) => {
+      _ = map.apply(changes) catch _ {}
+    })
+
+    expect twins.heavy.stock() == twins.light.stock()
+    if sides(twins.light, bolts, nuts) == before { expect extra_steps <= batch_search_steps }
   }
 }

@@ -7,9 +7,12 @@ import runtime
 
 pub type Workshop = IngredientMap<Int, Int>
 
-// The two items whose stock changes. Each of the others belongs to a single entry.
+// The two items whose stock changes.
 pub const bolt = 0
 pub const nut = 1
+
+// Returns an item that's neither of those, and is different for each n from zero up.
+pub fn own_item(n: Int) -> Int { 2 + n }
 
 // Stock changes move the bolts and nuts between a floor and this many more.
 pub const span = 3
@@ -37,60 +40,63 @@ pub fn steps_of(call: fn()) -> Int {
   steps_so_far() - before
 }
 
-// Returns a map with `floor` bolts and nuts, and with entries at each threshold in the span above.
-pub fn small_map(floor: Int) -> Workshop {
-  var map = Workshop.new()
-  _ = map.apply([(bolt, floor), (nut, floor)])
-  for bolts in 1..=span {
-    for nuts in 1..=span {
-      map.put(Bag.of([(bolt, floor + bolts), (nut, floor + nuts)]), 0)
+// Two maps that are given the same calls. The heavy one also has something that those calls
+// shouldn't pay for, such as a crowd of other entries or a long key.
+pub data Twins { light: Workshop, heavy: Workshop }
+
+pub fn Twins.empty() -> Twins { Twins { light: Workshop.new(), heavy: Workshop.new() } }
+
+// Both have `floor` bolts and nuts, and entries at each threshold in the span above.
+pub fn Twins.with_span(floor: Int = 0) -> Twins {
+  var twins = Twins.empty()
+  twins.set_up((edit map) => {
+    _ = map.apply([(bolt, floor), (nut, floor)])
+    for bolts in 1..=span {
+      for nuts in 1..=span {
+        map.put(Bag.of([(bolt, floor + bolts), (nut, floor + nuts)]), 0)
+      }
     }
-  }
-
-  map
-}
-
-// Returns the same map, with a crowd of entries whose thresholds are all outside that span. Many
-// are right at its edges. Some are possible, some are near misses, and some are further off.
-fn crowded_map(floor: Int) -> Workshop {
-  var map = small_map(floor)
-  for n in 0..crowd_size {
-    own_item = 2 + n
-    amount = [floor, floor + span + 1, max(floor - n, 0), floor + span + n][n % 4]
-    map.put(Bag.of([(bolt, amount), (nut, amount), (own_item, 1 + n % 3)]), n)
-    _ = map.adjust(own_item, 2)
-  }
-
-  map
-}
-
-// A small map and a crowded one, which are given the same calls.
-pub data Twins { small: Workshop, crowded: Workshop }
-
-pub fn Twins.new(floor: Int) -> Twins {
-  Twins { small: small_map(floor), crowded: crowded_map(floor) }
-}
-
-// Returns a small map and a crowded one, with `stock` bolts and these entries too.
-pub fn twins_with(floor: Int, stock: Int, keys: [Bag<Int>]) -> Twins {
-  var twins = Twins.new(floor)
-  _ = twins.small.adjust(bolt, stock - floor)
-  _ = twins.crowded.adjust(bolt, stock - floor)
-  for needs in keys {
-    twins.small.put(needs, 0)
-    twins.crowded.put(needs, 0)
-  }
+  })
 
   twins
 }
 
-pub fn Twins.change_plan(edit self, changes: [(Bag<Int>, Int)]) {
-  _ = @small.change_plan(changes)
-  _ = @crowded.change_plan(changes)
+// The heavy one also has a crowd of entries whose thresholds are all outside that span. Many are
+// right at its edges. Some are possible, some are near misses, and some are further off.
+pub fn Twins.with_crowd(floor: Int) -> Twins {
+  var twins = Twins.with_span(floor)
+  twins.add_crowd((edit map, n) => {
+    amount = [floor, floor + span + 1, max(floor - n, 0), floor + span + n][n % 4]
+    map.put(Bag.of([(bolt, amount), (nut, amount), (own_item(n), 1 + n % 3)]), n)
+    _ = map.adjust(own_item(n), 2)
+  })
+
+  twins
+}
+
+// Does the same to both, and doesn't count the steps.
+pub fn Twins.set_up(edit self, change: fn(edit Workshop)) {
+  change(edit @light)
+  change(edit @heavy)
+}
+
+// Like `set_up`, where each has its own size, key or other value to work with.
+pub fn Twins.set_up_with<T>(edit self, light: T, heavy: T, change: fn(edit Workshop, T)) {
+  change(edit @light, light)
+  change(edit @heavy, heavy)
+}
+
+// Changes just the heavy one, once for each member of a crowd.
+pub fn Twins.add_crowd(edit self, add_member: fn(edit Workshop, Int)) {
+  for n in 0..crowd_size { add_member(edit @heavy, n) }
+}
+
+// Makes the call on both, and returns how many more steps it took on the heavy one.
+pub fn Twins.extra_steps(edit self, call: fn(edit Workshop)) -> Int {
+  light_steps = steps_of(() => call(edit @light))
+  steps_of(() => call(edit @heavy)) - light_steps
 }
 
 pub fn Twins.expect_same_work(edit self, call: fn(edit Workshop), allowed: Int = search_steps) {
-  alone = steps_of(() => call(edit @small))
-  in_crowd = steps_of(() => call(edit @crowded))
-  expect in_crowd <= alone + allowed
+  expect @extra_steps(call) <= allowed
 }
