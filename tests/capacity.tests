@@ -1,7 +1,9 @@
 // Gives a small kitchen's items capacities, as an importer would.
 
-import ingredients { Bag, CapacityError, CountError, Report }
-import ./sample { Kitchen, bag, kitchen, kitchen_with_menu, most, omelet, pancakes, sorted, toast }
+import ingredients { Bag, CapacityError, CountError, NearMiss, Report }
+import ./sample {
+  Kitchen, bag, cake, kitchen, kitchen_with_menu, most, omelet, pancakes, sorted, toast,
+}
 
 test "any item's capacity can be set, changed and cleared" {
   var map = kitchen()
@@ -208,8 +210,6 @@ test "an item that's allowed its rise isn't at fault, whatever else the batch ho
   expect map.stock() == bag([("bread", 5), ("butter", 50), ("egg", 15), ("flour", 1000)])
 }
 
-fn cake() -> Bag<Text> { bag([("egg", 8), ("jam", 1)]) }
-
 test "a shortfall can be added item by item, though there's room for none of it" {
   var map = kitchen()
   map.set_capacity("egg", 6)
@@ -260,4 +260,48 @@ test "an item may rise to the largest amount that's needed, but not past what an
   expect map.adjust("egg", most) fails :too_large("egg")
   expect map.adjust("egg", most - 7) fails :too_large("egg")
   expect map.adjust("egg", most - 6).now_possible == [bag([("egg", most)])]
+}
+
+test "a near miss takes no notice of a capacity or the plan" {
+  trifle = bag([("egg", 8), ("jam", 1), ("sugar", 100)])
+  var map = kitchen(near_limit: 2)
+  map.put(cake(), "cake")
+  map.put(trifle, "trifle")
+  map.set_capacity("egg", 6)
+  _ = map.change_plan([(omelet(), 5)])
+
+  lacks = bag([("egg", 2), ("jam", 1)])
+  expect map.near_misses() == [NearMiss { needs: cake(), lacks }]
+  expect map.add_stock(lacks) == Report { now_possible: [cake()] }
+  expect map.near_misses() == [NearMiss { needs: trifle, lacks: bag([("sugar", 100)]) }]
+  expect map.shopping_list() == bag([("butter", 20), ("egg", 7)])
+}
+
+test "the demand that an item may rise to falls as entries are made or removed" {
+  var map = kitchen()
+  map.set_capacity("egg", 6)
+  _ = map.change_plan([(omelet(), 5)])
+  expect sorted(map.make(omelet(), 2)) == Report { now_impossible: [omelet(), pancakes()] }
+  expect map.adjust("egg", 15) fails :too_large("egg")
+  expect sorted(map.adjust("egg", 9)) == Report { now_possible: [omelet(), pancakes()] }
+
+  map.remove(omelet())
+  expect map.shopping_list().is_empty() and map.in_stock("egg") == 9
+  _ = map.adjust("egg", -6)
+  expect map.adjust("egg", 6) fails :too_large("egg")
+}
+
+test "a copy has its own entries, stock, plan and capacities" {
+  original = kitchen_with_shopping()
+  var map = copy original
+  _ = map.add_stock(map.shopping_list())
+  _ = map.make(omelet(), 5)
+  map.remove(toast())
+  map.clear_capacity("egg")
+  expect map.stock() == bag([("bread", 4), ("flour", 1000)]) and map.size() == 2
+  expect map.possible().is_empty() and map.plan().is_empty() and map.capacity("egg") is none
+
+  expect original.stock() == kitchen().stock() and original.possible().size == 3
+  expect original.capacity("egg") == 12
+  expect original.shopping_list() == bag([("butter", 20), ("egg", 9)])
 }

@@ -40,6 +40,17 @@ test "records can be items" {
   )
 }
 
+test "bags can be items, and match however they were written" {
+  (pair, reordered) =
+    (Bag<Text>.of([("bolt", 1), ("nut", 1)]), Bag<Text>.of([("nut", 1), ("bolt", 1)]))
+  kit = Bag.of([(pair, 2)])
+  var kits = IngredientMap<Bag<Text>, Text>.new()
+  kits.put(kit, "hinge")
+  expect kits.adjust(pair, 1) == Report {}
+  expect kits.adjust(reordered, 1) == Report { now_possible: [kit], now_extra: [kit] }
+  expect kits.stock().portions().size == 1 and kits.in_stock(pair) == 2
+}
+
 test "bags sort by their first item, then its count, and so on" {
   in_order = [
     Bag<Text>.empty(),

@@ -2,7 +2,7 @@
 
 import ingredients { Bag, CountError, IngredientMap, MakeError, PlanError, Report }
 import ./sample {
-  Kitchen, bag, jam, kitchen, kitchen_with_menu, menu, most, omelet, pancakes, sorted, toast,
+  Kitchen, bag, cake, jam, kitchen, kitchen_with_menu, menu, most, omelet, pancakes, sorted, toast,
 }
 
 test "a plan takes from the spare stock, and leaves what's possible alone" {
@@ -124,6 +124,28 @@ test "replacing a value keeps the planned count, and removing the entry drops it
   expect map.shopping_list().is_empty() and map.extras().sorted() == [toast(), omelet()]
   map.put(pancakes(), "pancakes")
   expect map.planned_count(pancakes()) == 0 and map.is_extra(pancakes())
+}
+
+test "an entry that's put after a planned one is removed inherits nothing from it" {
+  var map = kitchen()
+  _ = map.change_plan([(pancakes(), 2)])
+  map.remove(pancakes())
+  map.put(cake(), "cake")
+  expect map.plan().is_empty() and map.demand("egg") == 0 and map.in_stock("flour") == 1000
+  expect map.adjust("flour", -1000) == Report {}
+  expect map.adjust("egg", 2) == Report {}
+  expect map.adjust("jam", 1) == Report { now_possible: [cake()], now_extra: [cake()] }
+}
+
+test "a bag that's no entry can be measured against the stock, but is on no list until it's put" {
+  eggs = bag([("egg", 2)])
+  var map = kitchen()
+  _ = map.change_plan([(omelet(), 1)])
+  expect not map.is_possible(eggs) and not map.is_extra(eggs) and map.planned_count(eggs) == 0
+  expect map.shortfall(eggs).is_empty()
+  expect map.times(eggs) == :up_to(3) and map.spare_times(eggs) == :up_to(1)
+  map.put(eggs, "boiled eggs")
+  expect map.is_possible(eggs) and map.is_extra(eggs)
 }
 
 test "making a planned entry takes its key from the stock, and leaves the shopping list alone" {

@@ -16,8 +16,10 @@ pub fn omelet() -> Bag<Text> { bag([("butter", 10), ("egg", 3)]) }
 
 pub fn toast() -> Bag<Text> { bag([("bread", 2), ("butter", 10)]) }
 
-// This isn't an entry.
+// These aren't entries until a test puts them.
 pub fn jam() -> Bag<Text> { bag([("jam", 1)]) }
+
+pub fn cake() -> Bag<Text> { bag([("egg", 8), ("jam", 1)]) }
 
 pub fn menu() -> List<(Bag<Text>, Int)> { [(omelet(), 1), (pancakes(), 2)] }
 

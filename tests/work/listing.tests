@@ -54,6 +54,29 @@ test "listing the near misses does no work for the possible entries or the stock
   twins.expect_same_work((edit map) => { expect map.near_misses().size == span })
 }
 
+test "listing does no work for the gaps that removed entries and items leave" {
+  first_kept = crowd_size - 2
+  var twins = Twins.empty()
+  twins.set_up_with(light: first_kept, heavy: 0, change: (edit map, first) => {
+    for n in first..crowd_size {
+      map.put(Bag.of([(n, 1)]), n)
+      _ = map.change_plan([(Bag.of([(n, 1)]), 2)])
+      _ = map.adjust(n, 1)
+    }
+
+    for n in first..first_kept {
+      map.remove(Bag.of([(n, 1)]))
+      _ = map.adjust(n, -1)
+    }
+  })
+
+  left = Bag.of([(9998, 1), (9999, 1)])
+  twins.expect_same_work((edit map) => { expect map.keys().size == 2 })
+  twins.expect_same_work((edit map) => { expect map.stock() == left })
+  twins.expect_same_work((edit map) => { expect map.shopping_list() == left })
+  twins.expect_same_work((edit map) => { expect map.plan().size == 2 })
+}
+
 type Listing = possible | near_misses | keys | stock | extras | plan | shopping_list
 
 fn length_of(listing: Listing, map: Workshop) -> Int {
