@@ -81,9 +81,9 @@ pub fn add_anything<Item: Key + Ordered + Copy + Owned>(
   _ = map.add_stock(added)
 }
 
-// Nobody starts on something that they can't finish: an entry that's listed can be made. Nor is
-// anything kept from them: an entry that can be made is listed.
-pub fn make_listed<Item: Key + Ordered + Copy + Owned>(
+// Nobody starts on something that they can't finish: a listed entry's key can be taken from the
+// stock. Nor is anything kept from them: an entry whose key can be taken is listed.
+pub fn take_listed<Item: Key + Ordered + Copy + Owned>(
   edit map: IngredientMap<Item, Int>,
   needs: Bag<Item>,
 ) {
@@ -92,9 +92,9 @@ pub fn make_listed<Item: Key + Ordered + Copy + Owned>(
   _ = map.take_stock(needs)
 }
 
-// Each time that something is made, it can be made one time fewer. So it can be made as many times
-// as the map says, and the next try is refused.
-pub fn make_once<Item: Key + Ordered + Copy + Owned>(
+// Each time that a bag is taken from the stock, that's enough for it one time fewer. So it can be
+// taken as many times as the map says, and the next try is refused.
+pub fn take_once<Item: Key + Ordered + Copy + Owned>(
   edit map: IngredientMap<Item, Int>,
   needs: Bag<Item>,
 ) {
@@ -367,8 +367,8 @@ fn use_map<Item: Key + Ordered + Copy + Owned>(item: Item) {
     unpack_shortfall(edit map, needs, [item])
     _ = add_what_is_lacking(edit map, 0)
     add_anything(edit map, needs, needs)
-    make_listed(edit map, needs)
-    make_once(edit map, needs)
+    take_listed(edit map, needs)
+    take_once(edit map, needs)
     _ = (map.apply([]), map.adjust(item, 1), map.add_stock(needs), map.take_stock(needs))
     _ = (map.change_plan([(needs, 1)]), map.make(needs, 1))
     shop(edit map, needs)

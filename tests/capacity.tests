@@ -143,21 +143,28 @@ test "adding a shortfall makes its entry possible, even if there's no room for i
   expect map.adjust("egg", 1) fails :too_large("egg")
 }
 
-test "anything more or less of an item than an entry lacks is held to its capacity" {
+test "more of an item than any entry lacks is held to its capacity" {
   var map = cramped_kitchen()
   expect map.apply([("butter", 10), ("egg", 4)]) fails :too_large("egg")
+  expect map.stock() == cramped_kitchen().stock()
+}
 
-  // What else is in the batch, or missing from it, is judged by itself.
+test "an item may rise to what an entry needs, and the rest of the batch is judged by itself" {
   for butter in [0, 9, 11] {
     expect cramped_kitchen_after([("butter", butter), ("egg", 3)]).in_stock("egg") == 3
   }
 
   expect cramped_kitchen_after([("egg", 2), ("jam", 1)]).in_stock("egg") == 2
   expect cramped_kitchen_after([("egg", 2), ("flour", -1)]).in_stock("egg") == 2
+
+  var map = cramped_kitchen()
   expect map.apply([("egg", 2), ("jam", -1)]) fails :negative("jam")
   expect map.apply([("egg", 2), ("flour", most)]) fails :too_large("flour")
+  expect map.stock() == cramped_kitchen().stock()
+}
 
-  // A bag that's no longer an entry is no excuse.
+test "the shortfall of a bag that's no longer an entry is held to the capacities" {
+  var map = cramped_kitchen()
   map.remove(pancakes())
   expect map.add_stock(map.shortfall(pancakes())) fails :too_large("egg")
   expect map.stock() == cramped_kitchen().stock()

@@ -189,14 +189,14 @@ test "errors from making print for people" {
   expect "{MakeError<Text>.short_of("egg")}" == "there isn't enough egg in stock"
 }
 
-// Programs from before there were plans match on these two cases, with no `else`.
+// An importer may match on these two cases with no `else`, so a third would break its build.
 fn item_at_fault(error: CountError<Text>) -> Text {
   match error {
     :negative(item) | :too_large(item) => item
   }
 }
 
-test "a stock change still fails only with a CountError, and only because of the stock" {
+test "a stock change fails only with a CountError, and only because of the stock" {
   var map = kitchen_with_menu()
   _ = map.take_stock(map.stock())
   _ = map.adjust("egg", -1) catch error {
