@@ -12,7 +12,7 @@ pub type Catalog<Item: Key + Ordered + Copy + Owned, V: Owned> {
   // There's a threshold for each quantity in each key, and no others.
   claim every item: Item, amount: Int, id: Id {
     @thresholds.has(item, amount, id)
-      == (@entries.ids.has(id) and amount > 0 and @entries.key_of(id).count(item) == amount)
+      == (@has_id(id) and amount > 0 and @entries.key_of(id).count(item) == amount)
   }
 
 pub fn Catalog.new() -> Catalog<Item, V> {
@@ -27,10 +27,16 @@ pub fn Catalog.at(self, needs: Bag<Item>) -> edit V {
   @entries.get(needs) else never
 }
 
+// Whether an entry has this id.
+pub spec fn Catalog.has_id(self, id: Id) -> Bool { @entries.ids.has(id) }
+
+// A list that's indexed by id is this long.
+pub spec fn Catalog.id_limit(self) -> Int { @entries.ids.limit() }
+
 pub fn Catalog.id_of(self, needs: Bag<Item>) -> Id? { @entries.id_of(needs) }
 
 pub fn Catalog.key_of(self, id: Id) -> read Bag<Item> {
-  proved require @entries.ids.has(id)
+  proved require @has_id(id)
 
   @entries.key_of(id)
 }
@@ -52,7 +58,7 @@ pub fn Catalog.has_key_with(self, item: read Item, amount: Int) -> Bool {
 
 // Returns the key of each entry on one of the live lists.
 pub fn Catalog.keys_of(self, listed: Set<Id>) -> List<Bag<Item>> {
-  proved require every id in listed { @entries.ids.has(id) }
+  proved require every id in listed { @has_id(id) }
   claim every needs: Bag<Item> {
     result.has(needs) == (@id_of(needs) is some(id) and listed.has(id))
   }

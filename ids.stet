@@ -1,60 +1,56 @@
-// Numbers for the entries of a map, which unlike their positions in a list don't change when one is
-// removed.
+// Hands out the numbers that the entries of a map are known by, and lists those in use.
 
 // An entry has the same id for as long as it's in the map. After that, another may be given it.
 pub type Id = Int
 
 pub type Ids {
-  pub readonly size: Size = 0,              // How many are in use.
-  pub readonly by_position: List<Id> = [],  // The ids after the first `size` are spare.
-  pub readonly positions: List<Int> = [],   // By id.
+  pub readonly size: Size = 0,  // How many are in use.
+  pool: List<Id> = [],          // The first `size` of these are in use, and the rest are spare.
+  places: List<Int> = [],       // Where each id is in the pool.
 }
   // Each list is the inverse of the other.
-  claim @size <= @by_position.size == @positions.size
-  claim every at in 0..@by_position.size {
-    0 <= @by_position[at] < @positions.size and @positions[@by_position[at]] == at
-  }
-  claim every id in 0..@positions.size {
-    0 <= @positions[id] < @by_position.size and @by_position[@positions[id]] == id
-  }
-
-// Whether an entry has this id.
-pub spec fn Ids.has(self, id: Id) -> Bool { 0 <= id < @positions.size and @positions[id] < @size }
+  claim @size <= @pool.size == @places.size
+  claim every at in 0..@pool.size { 0 <= @pool[at] < @places.size and @places[@pool[at]] == at }
+  claim every id in 0..@places.size { 0 <= @places[id] < @pool.size and @pool[@places[id]] == id }
 
 pub fn Ids.new() -> Ids { Ids {} }
 
-// Returns the ids that entries have.
+// Every id that has been handed out is below this, so a list that's indexed by id is this long.
+pub spec fn Ids.limit(self) -> Int { @places.size }
+
+// Whether this id is in use.
+pub spec fn Ids.has(self, id: Id) -> Bool { 0 <= id < @limit() and @places[id] < @size }
+
+// It takes no time for the spare ones.
 pub fn Ids.in_use(self) -> [Id] {
   claim every id: Id { result.has(id) == @has(id) }
   claim every j in 0..result.size {
     every i in 0..j { result[i] != result[j] }
   }
 
-  @by_position[..@size]
+  @pool[..@size]
 }
 
-// Adds an entry after the others, and returns its id. That's a spare one if there is one, and
-// otherwise the next number.
-pub fn Ids.push(edit self) -> Id {
-  position = @size
-  if position == @by_position.size {
-    @by_position.push(position)
-    @positions.push(position)
+// Puts an id into use and returns it. That's a spare one if there is one, and otherwise the next
+// number.
+pub fn Ids.acquire(edit self) -> Id {
+  next = @size
+  if next == @pool.size {
+    @pool.push(next)
+    @places.push(next)
   }
 
   @size += 1
-  @by_position[position]
+  @pool[next]
 }
 
-// Removes the entry at a position, and moves the last one into the gap, as a Map does. Returns the
-// removed entry's id.
-pub fn Ids.swap_remove(edit self, position: Int) -> Id {
-  require 0 <= position < @size
+// Makes an id spare. It trades places with the last one in use, so those stay together.
+pub fn Ids.release(edit self, id: Id) {
+  proved require @has(id)
 
   last = @size - 1
-  (removed, moved) = (@by_position[position], @by_position[last])
-  @by_position.swap(position, last)
-  @positions.swap(removed, moved)
+  (place, moved) = (@places[id], @pool[last])
+  @pool.swap(place, last)
+  @places.swap(id, moved)
   @size = last
-  removed
 }

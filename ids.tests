@@ -1,14 +1,17 @@
-test "the entry that fills a removed one's place keeps its id" {
+test "releasing an id leaves the others in use" {
   var ids = Ids.new()
-  (first, second, third) = (ids.push(), ids.push(), ids.push())
-  expect ids.swap_remove(0) == first
-  expect ids.positions[third] == 0 and ids.positions[second] == 1
+  (first, second, third) = (ids.acquire(), ids.acquire(), ids.acquire())
+  ids.release(first)
+  expect ids.in_use() == [third, second]
+  ids.release(third)
+  expect ids.in_use() == [second]
 }
 
-test "a removed entry's id is used again, so entries that come and go take no more memory" {
+test "a released id is used again, so entries that come and go take no more memory" {
   var ids = Ids.new()
-  for _ in 0..3 { _ = ids.push() }
-  removed = ids.swap_remove(each(0..3))
-  expect ids.push() == removed
-  expect ids.positions.size == 3
+  acquired = [ids.acquire(), ids.acquire(), ids.acquire()]
+  released = acquired[each(0..3)]
+  ids.release(released)
+  expect ids.acquire() == released
+  expect ids.places.size == 3
 }

@@ -360,8 +360,7 @@ pub fn IngredientMap.plan(self) -> List<(Bag<Item>, Int)> {
 
   claim are_distinct(result.map(planned => planned.0))
 
-  counts = @plan.planned.counts
-  counts.ids.in_use().map(id => (counts.key_of(id), Int(counts.value_of(id))))
+  @plan.planned.pairs()
 }
 
 // Returns how many times an entry is planned, which is zero if there's no such entry.

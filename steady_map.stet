@@ -6,19 +6,19 @@
 
 import ./ids { Id, Ids }
 
-// A Map's keys have to differ, so each gap holds its own position.
+// A Map's keys have to differ, so each gap holds its own id.
 type Slot<K> = held(K) | gap(Id)
 
-// An entry's id is its position among the slots.
+// The slots are in order of id, with a gap for each id that's spare.
 pub type SteadyMap<K: Key + Copy + Owned, V: Owned> {
   slots: Map<Slot<K>, V?>,
   pub readonly ids: Ids,
 }
-  claim @slots.size == @ids.positions.size
+  claim @slots.size == @ids.limit()
   claim every id in 0..@slots.size {
     match @slots.key_at(id) {
       :held(_) => @ids.has(id) and @slots.value_at(id) is not none
-      :gap(position) => not @ids.has(id) and position == id
+      :gap(spare) => not @ids.has(id) and spare == id
     }
   }
 
@@ -77,17 +77,17 @@ pub fn SteadyMap.put(edit self, key: read K, take value: V) -> ignorable Stored<
       and identical(@key_of(id), key)
       and not (old @ids).has(id)
       and @keeps_ids_but(id, old self)
-      and id <= (old @ids).positions.size
-      and @ids.positions.size == max(id + 1, (old @ids).positions.size)
+      and id <= (old @ids).limit()
+      and @ids.limit() == max(id + 1, (old @ids).limit())
     :replaced(replaced) => identical((old self).get(key), some(replaced))
       and identical(@ids, old @ids)
-      and @keeps_ids_but(-1, old self)
+      and every id: Id { @keeps_id(id, old self) }
   }
 
   if @slots.put(:held(key), some(value)) is some(replaced) { return :replaced(replaced else never) }
 
   // The new key is last, so it's the one that moves into the gap, if its id is an old one.
-  id = @ids.push()
+  id = @ids.acquire()
   _ = @slots.swap_remove(:gap(id))
   :added(id)
 }
@@ -100,12 +100,12 @@ pub fn SteadyMap.remove(edit self, key: read K) -> ignorable (Id, V)? {
       and identical((old self).get(key), some(value))
       and not @ids.has(id)
       and @keeps_ids_but(id, old self)
-      and @ids.positions.size == (old @ids).positions.size
+      and @ids.limit() == (old @ids).limit()
     none => identical(self, old self)
   }
 
   id = try @id_of(key)
-  _ = @ids.swap_remove(@ids.positions[id])
+  @ids.release(id)
 
   // The gap is last, so it's what moves into the key's place.
   _ = @slots.put(:gap(id), none)
@@ -120,13 +120,14 @@ pub spec fn SteadyMap.keeps_all_but(self, key: K, before: SteadyMap<K, V>) -> Bo
   }
 }
 
-// Whether every other id stands for the key that it did before, or still for none.
-pub spec fn SteadyMap.keeps_ids_but(self, id: Id, before: SteadyMap<K, V>) -> Bool {
-  every other: Id {
-    other == id
-      or (@ids.has(other) == before.ids.has(other)
-        and if @ids.has(other) { identical(@key_of(other), before.key_of(other)) })
-  }
+// Whether the id stands for the key that it did before, or still for none.
+spec fn SteadyMap.keeps_id(self, id: Id, before: SteadyMap<K, V>) -> Bool {
+  @ids.has(id) == before.ids.has(id)
+    and if @ids.has(id) { identical(@key_of(id), before.key_of(id)) }
+}
+
+spec fn SteadyMap.keeps_ids_but(self, id: Id, before: SteadyMap<K, V>) -> Bool {
+  every other: Id { other == id or @keeps_id(other, before) }
 }
 
 // Each entry's key leads back to its id, so no two have the same key.

@@ -142,23 +142,22 @@ fn Supply.set_level<Item: Key + Ordered + Copy + Owned, V: Owned>(
   }
 
   prove every id in crossed {
-    catalog.entries.ids.has(id)
-      and min(before, level) < catalog.key_of(id).count(item) <= max(before, level)
+    catalog.has_id(id) and min(before, level) < catalog.key_of(id).count(item) <= max(before, level)
   }
 
   prove every id: Id {
-    if catalog.entries.ids.has(id)
+    if catalog.has_id(id)
         and min(before, level) < catalog.key_of(id).count(item) <= max(before, level) {
       crossed.has(id)
     }
   } by {
-    prove not catalog.entries.ids.has(id)
+    prove not catalog.has_id(id)
       or catalog.key_of(id).count(item) == 0
       or catalog.thresholds.has(item, catalog.key_of(id).count(item), id)
   }
 
   prove every id: Id {
-    if catalog.entries.ids.has(id) {
+    if catalog.has_id(id) {
       count_short(catalog.key_of(id), @levels)
         == old @standings.items_short[id]
           + if not crossed.has(id) { 0 } else if is_rise { -1 } else { 1 }
@@ -170,11 +169,11 @@ fn Supply.set_level<Item: Key + Ordered + Copy + Owned, V: Owned>(
   // In a large map, each of these reads misses the cache. Made together, their waits overlap.
   were_short = crossed.map(id => @standings.items_short[id])
   for at, id in crossed {
-    invariant @standings.items_short.size == catalog.entries.ids.positions.size
+    invariant @standings.items_short.size == catalog.id_limit()
       and @standings.near_limit == old @standings.near_limit
-    invariant every other in 0..catalog.entries.ids.positions.size {
+    invariant every other in 0..catalog.id_limit() {
       @standings.items_short[other]
-        == if crossed[at..].has(other) or not catalog.entries.ids.has(other) {
+        == if crossed[at..].has(other) or not catalog.has_id(other) {
           (old @standings.items_short)[other]
         } else {
           count_short(catalog.key_of(other), @levels)
@@ -225,15 +224,10 @@ pub spec fn Supply.is_up_to_date<Item: Key + Ordered + Copy + Owned, V: Owned>(
   self,
   catalog: Catalog<Item, V>,
 ) -> Bool {
-  @standings.items_short.size == catalog.entries.ids.positions.size
-    and every id in 0..catalog.entries.ids.positions.size {
-      @standings.items_short[id]
-        == if catalog.entries.ids.has(id) {
-          count_short(catalog.key_of(id), @levels)
-        } else {
-          vacant
-        }
-    }
+  @standings.items_short.size == catalog.id_limit() and every id in 0..catalog.id_limit() {
+    @standings.items_short[id]
+      == if catalog.has_id(id) { count_short(catalog.key_of(id), @levels) } else { vacant }
+  }
 }
 
 // Whether there's a count for this id, and all else is as it was before.

@@ -21,6 +21,11 @@ pub fn Tally.set(edit self, item: read Item, count: Int) {
   if count == 0 { @counts.remove(item) } else { @counts.put(item, count) }
 }
 
+// Returns each item that has a count, with that count, in no particular order.
+pub fn Tally.pairs(self) -> List<(Item, Int)> {
+  @counts.ids.in_use().map(id => (@counts.key_of(id), Int(@counts.value_of(id))))
+}
+
 pub fn Tally.to_bag(self) -> Bag<Item> {
   claim every item: Item { result.count(item) == @count(item) }
 
