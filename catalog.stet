@@ -2,6 +2,7 @@
 
 import ./bag { Bag }
 import ./ids { Id }
+import ./lists { are_distinct }
 import ./steady_map { SteadyMap, Stored }
 import ./thresholds { Thresholds }
 
@@ -90,10 +91,4 @@ pub fn Catalog.remove(edit self, needs: Bag<Item>) -> (Id, V)? {
   (id, value) = try @entries.remove(needs)
   @thresholds.remove(id, needs)
   (id, value)
-}
-
-pub spec fn are_distinct<T: Equal + Exact>(xs: [T]) -> Bool {
-  every j in 0..xs.size {
-    every i in 0..j { xs[i] != xs[j] }
-  }
 }

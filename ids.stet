@@ -1,5 +1,7 @@
 // Hands out the numbers that the entries of a map are known by, and lists those in use.
 
+import ./lists { are_distinct }
+
 // An entry has the same id for as long as it's in the map. After that, another may be given it.
 pub type Id = Int
 
@@ -24,9 +26,7 @@ pub spec fn Ids.has(self, id: Id) -> Bool { 0 <= id < @limit() and @places[id] <
 // It takes no time for the spare ones.
 pub fn Ids.in_use(self) -> [Id] {
   claim every id: Id { result.has(id) == @has(id) }
-  claim every j in 0..result.size {
-    every i in 0..j { result[i] != result[j] }
-  }
+  claim are_distinct(result)
 
   @pool[..@size]
 }

@@ -6,7 +6,8 @@ pub module
 import ./bag { total_of }
 import ./balance { Balance }
 import ./capacities { Capacities }
-import ./catalog { Catalog, are_distinct }
+import ./catalog { Catalog }
+import ./lists { are_distinct }
 import ./plan { Plan, total_demand }
 import ./supply { Supply, count_short }
 import ./tally { Tally, is_first_fault }

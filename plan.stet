@@ -1,7 +1,10 @@
 // How many times each entry is planned, and how much of each item that takes.
 
+part plan/terms, plan/lemmas
+
 import ./bag { Bag, total_of }
-import ./catalog { Catalog, are_distinct }
+import ./catalog { Catalog }
+import ./lists { are_distinct }
 import ./tally { Tally }
 
 pub type Plan<Item: Key + Ordered + Copy + Owned> {
@@ -73,6 +76,31 @@ pub fn Plan.change<Item: Key + Ordered + Copy + Owned, V: Owned>(
   }
 
   demands.map(demand => demand.0)
+}
+
+// Sets one planned count. The caller has to bring the demands up to date.
+fn set_count<Item: Key + Ordered + Copy + Owned>(
+  edit planned: Tally<Bag<Item>>,
+  needs: Bag<Item>,
+  count: Int,
+) {
+  require count >= 0
+  claim every other: Bag<Item> {
+    planned.count(other) == if other == needs { count } else { (old planned).count(other) }
+  }
+
+  claim every item: Item {
+    total_demand(planned, item)
+      == total_demand(old planned, item) + needs.count(item) * (count - (old planned).count(needs))
+  } by {
+    planned.counts.total_differs_at(
+      needs,
+      (old planned).counts,
+      (key, times) => key.count(item) * times,
+    )
+  }
+
+  planned.set(needs, count)
 }
 
 // Returns each key that the changes name, once, with its total.
@@ -223,221 +251,6 @@ fn add_multiple<Item: Key + Ordered + Copy + Owned>(
       changes.push((portion.item, change))
     } else {
       too_large.push(portion.item)
-    }
-  }
-}
-
-// The total, over all that's planned, of each key's quantity of the item times its count.
-pub spec fn total_demand<Item: Key + Ordered + Copy + Owned>(
-  planned: Tally<Bag<Item>>,
-  item: Item,
-) -> Int {
-  planned.counts.total((needs, count) => needs.count(item) * count)
-}
-
-// What the changes would add to the demand for the item.
-pub spec fn demand_of<Item: Key + Ordered + Copy + Owned>(
-  changes: [(Bag<Item>, Int)],
-  item: Item,
-) -> Int {
-  changes.sum(change => change.0.count(item) * change.1)
-}
-
-// Whether each key is an entry whose count stays in range, and no demand gets too large.
-pub spec fn Plan.accepts<Item: Key + Ordered + Copy + Owned, V: Owned>(
-  self,
-  changes: [(Bag<Item>, Int)],
-  catalog: Catalog<Item, V>,
-) -> Bool {
-  (every change in changes { not @is_bad_key(change.0, changes, catalog) }) and every item: Item {
-    @demands.count(item) + demand_of(changes, item) <= Int.max_value()
-  }
-}
-
-// Whether the error names the first bad key and says what's wrong with it, or else there's no bad
-// key and it names the first item whose demand would be too large.
-pub spec fn Plan.is_first_refusal<Item: Key + Ordered + Copy + Owned, V: Owned>(
-  self,
-  error: PlanError<Item>,
-  changes: [(Bag<Item>, Int)],
-  catalog: Catalog<Item, V>,
-) -> Bool {
-  match error {
-    :no_entry(needs) =>
-      @is_first_bad_key(needs, changes, catalog) and not catalog.entries.has(needs)
-    :count_negative(needs) => @is_first_bad_key(needs, changes, catalog)
-      and catalog.entries.has(needs)
-      and @planned.count(needs) + total_of(changes, needs) < 0
-    :count_too_large(needs) => @is_first_bad_key(needs, changes, catalog)
-      and catalog.entries.has(needs)
-      and @planned.count(needs) + total_of(changes, needs) > Int.max_value()
-    :demand_too_large(item) => @is_first_too_large(item, changes)
-      and every change in changes { not @is_bad_key(change.0, changes, catalog) }
-  }
-}
-
-// Whether the key is no entry, or the changes would take its planned count out of range.
-spec fn Plan.is_bad_key<Item: Key + Ordered + Copy + Owned, V: Owned>(
-  self,
-  needs: Bag<Item>,
-  changes: [(Bag<Item>, Int)],
-  catalog: Catalog<Item, V>,
-) -> Bool {
-  not catalog.entries.has(needs)
-    or not 0 <= @planned.count(needs) + total_of(changes, needs) <= Int.max_value()
-}
-
-// Whether the changes name this key, and no bad one that sorts before it.
-spec fn Plan.is_first_bad_key<Item: Key + Ordered + Copy + Owned, V: Owned>(
-  self,
-  needs: Bag<Item>,
-  changes: [(Bag<Item>, Int)],
-  catalog: Catalog<Item, V>,
-) -> Bool {
-  (any change in changes { change.0 == needs }) and every change in changes {
-    if change.0 < needs { not @is_bad_key(change.0, changes, catalog) }
-  }
-}
-
-spec fn Plan.is_first_too_large(self, named: Item, changes: [(Bag<Item>, Int)]) -> Bool {
-  @demands.count(named) + demand_of(changes, named) > Int.max_value() and every item: Item {
-    if item < named {
-      @demands.count(item) + demand_of(changes, item) <= Int.max_value()
-    }
-  }
-}
-
-// Whether each step has a different key, and leaves its planned count in range.
-spec fn Plan.can_take(self, steps: [(Bag<Item>, Int)]) -> Bool {
-  have_distinct_keys(steps)
-    and every step in steps { 0 <= @planned.count(step.0) + step.1 <= Int.max_value() }
-}
-
-spec fn has_key<Item: Key + Ordered + Copy + Owned>(
-  steps: [(Bag<Item>, Int)],
-  needs: Bag<Item>,
-) -> Bool {
-  any step in steps { step.0 == needs }
-}
-
-spec fn have_distinct_keys<Item: Key + Ordered + Copy + Owned>(steps: [(Bag<Item>, Int)]) -> Bool {
-  every j in 0..steps.size {
-    every i in 0..j { steps[i].0 != steps[j].0 }
-  }
-}
-
-// How much of the demand for the item is from the steps' keys, before the steps are taken.
-spec fn demand_so_far<Item: Key + Ordered + Copy + Owned>(
-  planned: Tally<Bag<Item>>,
-  steps: [(Bag<Item>, Int)],
-  item: Item,
-) -> Int {
-  steps.sum(step => step.0.count(item) * planned.count(step.0))
-}
-
-spec fn fits(number: Int) -> Bool { Int.min_value() <= number <= Int.max_value() }
-
-fn set_count<Item: Key + Ordered + Copy + Owned>(
-  edit planned: Tally<Bag<Item>>,
-  needs: Bag<Item>,
-  count: Int,
-) {
-  require count >= 0
-  claim every other: Bag<Item> {
-    planned.count(other) == if other == needs { count } else { (old planned).count(other) }
-  }
-
-  claim every item: Item {
-    total_demand(planned, item)
-      == total_demand(old planned, item) + needs.count(item) * (count - (old planned).count(needs))
-  } by {
-    planned.counts.total_differs_at(
-      needs,
-      (old planned).counts,
-      (key, times) => key.count(item) * times,
-    )
-  }
-
-  planned.set(needs, count)
-}
-
-// An empty plan demands nothing.
-pub proof fn nothing_is_planned<Item: Key + Ordered + Copy + Owned>(
-  planned: Tally<Bag<Item>>,
-  item: Item,
-) {
-  claim if every needs: Bag<Item> { planned.count(needs) == 0 } { total_demand(planned, item) == 0 }
-
-  prove every needs in planned.counts.by_slot((needs, _) => some(needs), none) {
-    if needs is some(key) { planned.count(key) > 0 }
-  }
-}
-
-// What's planned of one entry is no more than the whole demand, so it fits in an Int.
-pub proof fn is_part_of_demand<Item: Key + Ordered + Copy + Owned>(
-  plan: Plan<Item>,
-  needs: Bag<Item>,
-  times: Int,
-) {
-  require 0 <= times <= plan.planned.count(needs)
-
-  claim every item: Item { 0 <= needs.count(item) * times <= plan.demands.count(item) }
-}
-
-// Nor is what's planned of several different entries.
-proof fn parts_of_demand<Item: Key + Ordered + Copy + Owned>(
-  planned: Tally<Bag<Item>>,
-  steps: [(Bag<Item>, Int)],
-  item: Item,
-) {
-  require have_distinct_keys(steps)
-
-  claim demand_so_far(planned, steps, item) <= total_demand(planned, item)
-
-  pairs = planned.counts.by_slot((needs, count) => (needs, Int(count)), (Bag<Item>.empty(), 0))
-  prove every needs: Bag<Item> { total_of(pairs, needs) == planned.count(needs) }
-  key_by_key(steps, pairs, item)
-}
-
-// Adding up each key's amounts first doesn't change a batch's demand.
-proof fn only_totals_matter<Item: Key + Ordered + Copy + Owned>(
-  steps: [(Bag<Item>, Int)],
-  changes: [(Bag<Item>, Int)],
-  item: Item,
-) {
-  require have_distinct_keys(steps)
-  require every step in steps { step.1 == total_of(changes, step.0) }
-  require every change in changes {
-    any step in steps { step.0 == change.0 }
-  }
-
-  claim demand_of(steps, item) == demand_of(changes, item)
-
-  key_by_key(steps, changes, item)
-}
-
-// The demand of the pairs that have one of the steps' keys can be added up one key at a time.
-proof fn key_by_key<Item: Key + Ordered + Copy + Owned>(
-  steps: [(Bag<Item>, Int)],
-  pairs: [(Bag<Item>, Int)],
-  item: Item,
-) {
-  require have_distinct_keys(steps)
-
-  claim steps.sum(step => step.0.count(item) * total_of(pairs, step.0))
-    == pairs.sum(pair => if has_key(steps, pair.0) { pair.0.count(item) * pair.1 } else { 0 })
-
-  if pairs.last() is some(last) {
-    rest = pairs[..pairs.size - 1]
-    key_by_key(steps, rest, item)
-
-    if steps.find_where(step => step.0 == last.0) is some(at) {
-      sum_differs_at(
-        steps,
-        at,
-        step => step.0.count(item) * total_of(pairs, step.0),
-        step => step.0.count(item) * total_of(rest, step.0),
-      )
     }
   }
 }

@@ -6,8 +6,8 @@
 must only panic explicitly
 
 import ./bag { Bag, total_of }
-import ./catalog { are_distinct }
 import ./ingredients { IngredientMap }
+import ./lists { are_distinct }
 
 // Two bags are the same key exactly when they have the same count of every item.
 pub proof fn only_counts_matter<Item: Key + Ordered + Copy + Owned>(a: Bag<Item>, b: Bag<Item>) {
