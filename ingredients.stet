@@ -10,7 +10,7 @@ import ./catalog { Catalog }
 import ./lists { are_distinct }
 import ./plan { Plan, total_demand }
 import ./supply { Supply, count_short }
-import ./tally { Tally, is_first_fault }
+import ./tally { Tally, is_first_fault, no_limit }
 
 pub type Bag<Item: Key + Ordered + Copy + Owned> = bag.Bag<Item>
 pub type Portion<Item> = bag.Portion<Item>
@@ -469,7 +469,9 @@ pub fn IngredientMap.make(edit self, needs: Bag<Item>, times: Int) -> Report<Ite
   }
 
   prove every portion in needs.portions() { 0 <= portion.count * times <= Int.max_value() }
-  levels = @on_hand.levels.after(needs.as_changes(-times), (_, _) => true) catch error {
+
+  // Nothing rises, so the capacities have no say.
+  levels = @on_hand.levels.after(needs.as_changes(-times), no_limit) catch error {
     :negative(item) = error else never
     fail :short_of(item)
   }

@@ -5,7 +5,7 @@ part plan/terms, plan/lemmas
 import ./bag { Bag, total_of }
 import ./catalog { Catalog }
 import ./lists { are_distinct }
-import ./tally { Tally }
+import ./tally { Tally, no_limit }
 
 pub type Plan<Item: Key + Ordered + Copy + Owned> {
   pub readonly planned: Tally<Bag<Item>>,
@@ -167,9 +167,48 @@ fn Plan.demands_after(self, steps: [(Bag<Item>, Int)]) -> List<(Item, Int)> fail
       }
   }
 
-  // A few products of two Ints can overflow even an i128, so one that's more than an Int holds is
-  // set aside. It's too much whatever the other steps do, since none takes a count below zero.
-  var changes = List<(Item, Int)>(), too_large = List<Item>()
+  // The error names the first item that's too large, whether for one step or only in total.
+  var too_large = List<Item>()
+  changes = @demand_changes(steps, edit too_large)
+  {
+    // Capacities are for the stock, and don't limit a demand.
+    demands = @demands.after(changes, no_limit)
+    if too_large.is_empty() { return demands }
+  } catch error {
+    :too_large(item) = error else never
+    too_large.push(item)
+  }
+
+  first = too_large.min() else never
+
+  // An importer whose items are u8s can't be released without this step.
+  prove @demands.count(first) + demand_of(steps, first) > Int.max_value()
+  proof bag.is_before_all(first, too_large)
+  fail :demand_too_large(first)
+}
+
+// Returns what each step adds to the demand for each item of its key.
+//
+// A few products of two Ints can overflow even an i128, so if one doesn't fit in an Int, its item
+// is listed instead. It's too large whatever the other steps do, since none takes a count below
+// zero. Passing `Tally.after` a stand-in for the product would make that refusal slower.
+fn Plan.demand_changes(
+  self,
+  steps: [(Bag<Item>, Int)],
+  edit too_large: List<Item>,
+) -> List<(Item, Int)> {
+  proved require @can_take(steps) and too_large.is_empty()
+  claim every item: Item {
+    0 <= @demands.count(item) + total_of(result, item)
+      and total_of(result, item) <= demand_of(steps, item)
+      and if too_large.has(item) {
+        @demands.count(item) + demand_of(steps, item) > Int.max_value()
+      } else {
+        total_of(result, item) == demand_of(steps, item)
+      }
+  }
+
+  var changes = List<(Item, Int)>()
   for at, step in steps {
     invariant every item: Item {
       0 <= demand_so_far(@planned, steps[..at], item) + total_of(changes, item)
@@ -194,20 +233,7 @@ fn Plan.demands_after(self, steps: [(Bag<Item>, Int)]) -> List<(Item, Int)> fail
     parts_of_demand(@planned, steps, item)
   }
 
-  demands = @demands.after(changes, (_, _) => true) catch error {
-    :too_large(item) = error else never
-    too_large.push(item)
-    []
-  }
-
-  if too_large.min() is some(item) {
-    // An importer whose items are u8s can't be released without this step.
-    prove @demands.count(item) + demand_of(steps, item) > Int.max_value()
-    proof bag.is_before_all(item, too_large)
-    fail :demand_too_large(item)
-  }
-
-  demands
+  changes
 }
 
 // Adds each quantity of the key, times `amount`, to the changes. If that doesn't fit in an Int, it

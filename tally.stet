@@ -96,6 +96,9 @@ pub fn Tally.after(
   levels
 }
 
+// Lets `after` raise any item as far as an Int holds.
+pub fn no_limit<Item: Key + Ordered + Copy + Owned>(_item: read Item, _level: Int) -> Bool { true }
+
 // Whether there's at least as much of every item as the bag has.
 pub spec fn Tally.covers(self, needs: Bag<Item>) -> Bool {
   every portion in needs.portions() { @count(portion.item) >= portion.count }
