@@ -160,15 +160,8 @@ pub fn IngredientMap.apply(edit self, changes: [(Item, Int)]) -> Report<Item>
 
   claim if fails { identical(self, old self) }
   claim if succeeds {
-    every item: Item {
-      @in_stock(item) == (old self).in_stock(item) + total_of(changes, item)
-    }
+    @is_stock_change(old self, result, item => total_of(changes, item))
   }
-
-  claim if succeeds { result.is_net_difference(old self, self) }
-  claim @has_same_entries(old self)
-  claim if succeeds { result.is_net_difference_in_extras(old self, self) }
-  claim @has_same_plan(old self) and @has_same_capacities(old self)
 
   levels = @on_hand.levels.after(changes, (item, level) => @may_rise_to(item, level))
   moves = @on_hand.move_to(levels, @catalog)
@@ -198,16 +191,10 @@ pub fn IngredientMap.adjust(edit self, item: read Item, amount: Int) -> Report<I
     error == if amount < 0 { :negative(item) } else { :too_large(item) }
   }
 
+  claim if fails { identical(self, old self) }
   claim if succeeds {
-    result.is_net_difference(old self, self) and @has_same_entries(old self) and every other: Item {
-      @in_stock(other) == (old self).in_stock(other) + if other == item { amount } else { 0 }
-    }
-  } else {
-    identical(self, old self)
+    @is_stock_change(old self, result, other => if other == item { amount } else { 0 })
   }
-
-  claim if succeeds { result.is_net_difference_in_extras(old self, self) }
-  claim @has_same_plan(old self) and @has_same_capacities(old self)
 
   @apply([(item, amount)])
 }
@@ -219,16 +206,10 @@ pub fn IngredientMap.add_stock(edit self, items: Bag<Item>) -> Report<Item> fail
     (old self).is_first_refusal(error, item => items.count(item))
   }
 
+  claim if fails { identical(self, old self) }
   claim if succeeds {
-    result.is_net_difference(old self, self) and @has_same_entries(old self) and every item: Item {
-      @in_stock(item) == (old self).in_stock(item) + items.count(item)
-    }
-  } else {
-    identical(self, old self)
+    @is_stock_change(old self, result, item => items.count(item))
   }
-
-  claim if succeeds { result.is_net_difference_in_extras(old self, self) }
-  claim @has_same_plan(old self) and @has_same_capacities(old self)
 
   @apply(items.as_changes(1))
 }
@@ -237,21 +218,15 @@ pub fn IngredientMap.add_stock(edit self, items: Bag<Item>) -> Report<Item> fail
 // the plan, pass its key.
 pub fn IngredientMap.take_stock(edit self, items: Bag<Item>) -> Report<Item>
     fails CountError<Item> {
-  claim fails == not (old self).covers(items)
+  claim succeeds == (old self).covers(items)
   claim if fails error {
     (old self).is_first_refusal(error, item => -items.count(item))
   }
 
+  claim if fails { identical(self, old self) }
   claim if succeeds {
-    result.is_net_difference(old self, self) and @has_same_entries(old self) and every item: Item {
-      @in_stock(item) == (old self).in_stock(item) - items.count(item)
-    }
-  } else {
-    identical(self, old self)
+    @is_stock_change(old self, result, item => -items.count(item))
   }
-
-  claim if succeeds { result.is_net_difference_in_extras(old self, self) }
-  claim @has_same_plan(old self) and @has_same_capacities(old self)
 
   @apply(items.as_changes(-1))
 }
@@ -301,12 +276,7 @@ pub fn IngredientMap.is_possible(self, needs: Bag<Item>) -> Bool {
 
 // Returns how many times over the stock covers `needs`, which doesn't have to be a key of the map.
 pub fn IngredientMap.times(self, needs: Bag<Item>) -> Times {
-  claim (result is :unlimited) == needs.portions().is_empty()
-  claim if result is :up_to(times) {
-    times >= 0
-      and (every portion in needs.portions() { times * portion.count <= @in_stock(portion.item) })
-      and any portion in needs.portions() { (times + 1) * portion.count > @in_stock(portion.item) }
-  }
+  claim is_times_over(result, needs, item => @in_stock(item))
 
   times_over(@on_hand.levels, needs)
 }
@@ -397,8 +367,7 @@ pub fn IngredientMap.change_plan(edit self, changes: [(Bag<Item>, Int)]) -> Repo
     }
   }
 
-  claim if succeeds { result.is_net_difference(old self, self) }
-  claim if succeeds { result.is_net_difference_in_extras(old self, self) }
+  claim if succeeds { result.is_right(old self, self) }
   claim @has_same_entries(old self) and identical(@on_hand, old @on_hand)
   claim @has_same_capacities(old self)
 
@@ -455,8 +424,7 @@ pub fn IngredientMap.make(edit self, needs: Bag<Item>, times: Int) -> Report<Ite
     }
   }
 
-  claim if succeeds { result.is_net_difference(old self, self) }
-  claim if succeeds { result.is_net_difference_in_extras(old self, self) }
+  claim if succeeds { result.is_right(old self, self) }
   claim @has_same_entries(old self) and identical(@balance, old @balance)
   claim @has_same_capacities(old self)
 
@@ -519,12 +487,7 @@ pub fn IngredientMap.is_extra(self, needs: Bag<Item>) -> Bool {
 
 // Like `times`, for the spare stock.
 pub fn IngredientMap.spare_times(self, needs: Bag<Item>) -> Times {
-  claim (result is :unlimited) == needs.portions().is_empty()
-  claim if result is :up_to(times) {
-    times >= 0
-      and (every portion in needs.portions() { times * portion.count <= @spare(portion.item) })
-      and any portion in needs.portions() { (times + 1) * portion.count > @spare(portion.item) }
-  }
+  claim is_times_over(result, needs, item => @spare(item))
 
   times_over(@balance.spare.levels, needs)
 }
@@ -592,41 +555,89 @@ spec fn IngredientMap.is_first_refusal(
   )
 }
 
-// Whether this map has an entry that its stock covers, and the other map's doesn't.
-spec fn IngredientMap.gained(self, needs: Bag<Item>, other: IngredientMap<Item, V>) -> Bool {
-  @has(needs) and @covers(needs) and not other.covers(needs)
+// Whether the stock has moved by these totals, the report is right, and all else is as before.
+spec fn IngredientMap.is_stock_change(
+  self,
+  before: IngredientMap<Item, V>,
+  report: Report<Item>,
+  total: fn(Item) -> Int,
+) -> Bool {
+  (every item: Item { @in_stock(item) == before.in_stock(item) + total(item) })
+    and report.is_right(before, self)
+    and @has_same_entries(before)
+    and @has_same_plan(before)
+    and @has_same_capacities(before)
 }
 
-// Whether the report lists each entry that changed sides once, on its new side, and nothing else.
+// Whether these levels are enough for the bag that many times, and not once more.
+spec fn is_times_over<Item: Key + Ordered + Copy + Owned>(
+  answer: Times,
+  needs: Bag<Item>,
+  level_of: fn(Item) -> Int,
+) -> Bool {
+  match answer {
+    :unlimited => needs.portions().is_empty()
+    :up_to(times) => times >= 0
+      and (every portion in needs.portions() { times * portion.count <= level_of(portion.item) })
+      and any portion in needs.portions() { (times + 1) * portion.count > level_of(portion.item) }
+  }
+}
+
+// Whether all four of the report's lists are right.
+spec fn Report.is_right<Item: Key + Ordered + Copy + Owned, V: Owned>(
+  self,
+  before: IngredientMap<Item, V>,
+  after: IngredientMap<Item, V>,
+) -> Bool {
+  @is_net_difference(before, after) and @is_net_difference_in_extras(before, after)
+}
+
+// Whether the report lists each entry that became or stopped being possible once, and no other.
 pub spec fn Report.is_net_difference<Item: Key + Ordered + Copy + Owned, V: Owned>(
   self,
   before: IngredientMap<Item, V>,
   after: IngredientMap<Item, V>,
 ) -> Bool {
-  (every needs: Bag<Item> {
-    @now_possible.count_of(needs) == Int(after.gained(needs, before))
-  })
-    and every needs: Bag<Item> {
-      @now_impossible.count_of(needs) == Int(before.gained(needs, after))
-    }
+  are_net_difference(
+    @now_possible,
+    @now_impossible,
+    before,
+    after,
+    (map, needs) => map.covers(needs),
+  )
 }
 
-// Whether this map has an entry that its spare stock covers, and the other map's doesn't.
-spec fn IngredientMap.gained_extra(self, needs: Bag<Item>, other: IngredientMap<Item, V>) -> Bool {
-  @has(needs) and @spare_covers(needs) and not other.spare_covers(needs)
-}
-
-// Whether the report lists each entry that became or stopped being an extra once, and no other.
+// The same for the extras.
 pub spec fn Report.is_net_difference_in_extras<Item: Key + Ordered + Copy + Owned, V: Owned>(
   self,
   before: IngredientMap<Item, V>,
   after: IngredientMap<Item, V>,
 ) -> Bool {
+  are_net_difference(
+    @now_extra,
+    @no_longer_extra,
+    before,
+    after,
+    (map, needs) => map.spare_covers(needs),
+  )
+}
+
+// Whether `gained` lists each entry that's covered only after the change, and `lost` each that's
+// covered only before it. Each is there once, and nothing else is.
+spec fn are_net_difference<Item: Key + Ordered + Copy + Owned, V: Owned>(
+  gained: [Bag<Item>],
+  lost: [Bag<Item>],
+  before: IngredientMap<Item, V>,
+  after: IngredientMap<Item, V>,
+  covers: fn(IngredientMap<Item, V>, Bag<Item>) -> Bool,
+) -> Bool {
   (every needs: Bag<Item> {
-    @now_extra.count_of(needs) == Int(after.gained_extra(needs, before))
+    gained.count_of(needs)
+      == Int(after.has(needs) and covers(after, needs) and not covers(before, needs))
   })
     and every needs: Bag<Item> {
-      @no_longer_extra.count_of(needs) == Int(before.gained_extra(needs, after))
+      lost.count_of(needs)
+        == Int(before.has(needs) and covers(before, needs) and not covers(after, needs))
     }
 }
 
