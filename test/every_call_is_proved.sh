@@ -17,6 +17,6 @@ expect_calls() {
   done
 }
 
-expect_calls use_bag $(sed -n 's/^pub fn Bag\.\(\w*\).*/\1/p' ./*.stet)
-expect_calls use_map $(sed -n 's/^pub fn IngredientMap\.\(\w*\).*/\1/p' ./*.stet)
+expect_calls use_bag $(sed -n 's/^pub fn Bag\.\(\w*\).*/\1/p' ./*.stet ingredients/*.stet)
+expect_calls use_map $(sed -n 's/^pub fn IngredientMap\.\(\w*\).*/\1/p' ./*.stet ingredients/*.stet)
 expect_calls 'use_[a-z]*' $(sed -n 's/^pub \(proof \)\?fn \(\w*\)<.*/\2/p' proved.stet)
