@@ -6,7 +6,7 @@
 pub module
 
 part ingredients/stock, ingredients/possible, ingredients/planning, ingredients/extras
-part ingredients/terms
+part ingredients/terms, ingredients/lemmas
 
 import ./bag { total_of }
 import ./balance { Balance }
@@ -14,7 +14,7 @@ import ./capacities { Capacities }
 import ./catalog { Catalog }
 import ./lists { are_distinct }
 import ./plan { Plan, total_demand }
-import ./supply { Supply, count_short }
+import ./supply { Moves, Supply, count_short }
 import ./tally { Tally, is_first_fault, no_limit }
 
 pub type Bag<Item: Key + Ordered + Copy + Owned> = bag.Bag<Item>

@@ -33,12 +33,16 @@ pub fn IngredientMap.apply(edit self, changes: [(Item, Int)]) -> Report<Item>
   levels = @on_hand.levels.after(changes, (item, level) => @may_rise_to(item, level))
   moves = @on_hand.move_to(levels, @catalog)
   extras = @balance.update(levels.map(level => level.0), @on_hand.levels, @plan.demands, @catalog)
-  Report {
+  report = Report {
     now_possible: moves.gained,
     now_impossible: moves.lost,
     now_extra: extras.gained,
     no_longer_extra: extras.lost,
   }
+
+  // Without this, the claim about the report takes minutes to prove, in an importer's release too.
+  proof report.follows_from_levels(old self, self)
+  report
 }
 
 // Adding a shortfall or the shopping list has to work, so what's needed outranks a capacity.
