@@ -17,7 +17,7 @@
 14. Listing takes time only for what's listed, and `put` and `remove` only for their own key. Removing a planned entry may also cost what dropping it from the plan would. In any kind of release, removing or making an entry takes no time for the length of another key, or of an item in one, except that in JavaScript, the call that first needs a larger hash table hashes that table's keys again, once.
 
 ## Other rules
-- `put` and `remove` return no report. A new entry is judged at once against the stock and the spare stock that are there.
+- A new entry is judged at once against the stock and the spare stock that are there.
 - The stock may hold items that no entry needs, and keeps them when entries are removed.
 - An entry with an empty key is always possible, and always an extra.
 - A bag that isn't a key of the map is never `is_possible` or `is_extra`, even if the stock covers it, and its planned count is zero.

@@ -4,13 +4,19 @@
 set -eu
 . test/support/project.sh
 
-# The example in README.md, as it's written there.
-sed -n '/^```stet$/,/^```$/p' README.md | grep -v '^```' | expect_release readme 'pancakes
-2 times
-omelet lacks 10 butter
-buy 2 egg
-250 flour left
-the count of egg would be too large'
+# Prints one of README.md's fenced blocks, given its language and its number among those.
+readme_block() {
+  awk -v fence="\`\`\`$1" -v wanted="$2" '
+    /^```/ { is_wanted = $0 == fence && ++seen == wanted; next }
+    is_wanted
+  ' "$package/README.md"
+}
+
+# Each example in README.md has to print what's shown below it.
+examples=$(grep -c '^```stet$' README.md)
+for n in $(seq "$examples"); do
+  readme_block stet "$n" | expect_release "readme_$n" "$(readme_block text "$n")"
+done
 
 # A program with items and values of its own types, and a claim of its own.
 expect_release kits '2 kits: hook, shelf
